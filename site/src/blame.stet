@@ -1,0 +1,79 @@
+// Finds the crossing at which someone's eye most likely jumped from one thread to another.
+import ./pattern { Pattern, carried }
+
+// The rows between two pauses, as the player saw them. Their eye began on the bobbin in the place
+// `start`, and they ended by pointing to the place `answer`.
+pub data Stretch { from: Int, to: Int, start: Int, answer: Int }
+
+// A crossing that would explain the answer. The bobbin being watched came to it from `place`.
+// `bustle` counts the crossings that were made right beside it at the same time.
+pub data Suspect { key row: Int, place: Int, went_under: Bool, bustle: Int, millis: Int }
+  where millis >= 1 and 0 <= bustle <= 2
+
+pub fn Stretch.fits(self, pattern: Pattern) -> Bool {
+  0 <= @from <= @to <= pattern.rows.size and 0 <= @start < pattern.bobbins
+}
+
+// The brief's rule for blame. The watched thread meets another in this row, and following that
+// other thread from there on ends at the player's answer.
+pub spec fn switch_explains(pattern: Pattern, stretch: Stretch, row: Int) -> Bool {
+  if not (stretch.fits(pattern) and stretch.from <= row < stretch.to) { return false }
+  watched = carried(pattern, stretch.start, stretch.from, row)
+  neighbor = pattern.rows[row].moved(watched)
+  neighbor != watched and carried(pattern, neighbor, row, stretch.to) == stretch.answer
+}
+
+// Every crossing that would explain the answer, from first to last.
+pub fn suspects(pattern: Pattern, stretch: Stretch) -> List<Suspect> {
+  require stretch.fits(pattern)
+  claim every found in result {
+    switch_explains(pattern, stretch, found.row)
+      and found.place == carried(pattern, stretch.start, stretch.from, found.row)
+  }
+
+  claim every row in stretch.from..stretch.to {
+    if switch_explains(pattern, stretch, row) {
+      any found in result { found.row == row }
+    }
+  }
+
+  var all = List<Suspect>()
+  for row in stretch.from..stretch.to {
+    watched = pattern.follow(stretch.start, stretch.from, row)
+    neighbor = pattern.rows[row].moved(watched)
+    if neighbor != watched and pattern.follow(neighbor, row, stretch.to) == stretch.answer {
+      all.push(describe(pattern, row, watched))
+    }
+  }
+
+  all
+}
+
+fn describe(pattern: Pattern, row: Int, place: Int) -> Suspect {
+  worked = pattern.rows[row]
+  left = min(place, worked.moved(place))
+  bustle = [left - 2, left + 2].count(beside => worked.lefts.has(beside))
+  Suspect { row, place, went_under: worked.layer(place) == :under, bustle, millis: worked.millis }
+}
+
+// How easy it was to slip here. This is a rule of thumb: the eye is likeliest to lose a bobbin that
+// is hidden under another, in a crowd, and moving fast.
+pub fn Suspect.risk(self) -> Int {
+  hazards = 2 + @bustle + (if @went_under { 3 } else { 0 })
+  hazards * 100_000 / @millis
+}
+
+// Of suspects that are equally risky, this takes the last, since attention tires.
+pub fn likeliest(all: [Suspect]) -> Suspect? {
+  claim (result is none) == all.is_empty()
+  claim if result is some(chosen) {
+    all.has(chosen) and every other in all { other.risk() <= chosen.risk() }
+  }
+
+  var best = try all.first()
+  for suspect in all {
+    if suspect.risk() >= best.risk() { best = suspect }
+  }
+
+  best
+}
