@@ -1,4 +1,5 @@
 import ./pattern { Pattern, turn_at }
+import ./piece { Piece }
 
 // A pattern from the left places of each row's crossings. Every row takes half a second.
 pub fn pattern_of(bobbins: Size, rows: [List<Int>]) -> Pattern {
@@ -8,4 +9,9 @@ pub fn pattern_of(bobbins: Size, rows: [List<Int>]) -> Pattern {
   }
 
   made
+}
+
+// Two cloth stitches, with a pause after each. The gold thread goes from place 1 to 3, and back.
+pub fn two_stitches() -> Piece {
+  Piece { pattern: pattern_of(4, [[1], [0, 2], [1], [1], [0, 2], [1]]), gold: 1, pauses: [3, 6] }
 }

@@ -1,0 +1,73 @@
+// What the review says about each pause. The player isn't told how they did until the end, so after
+// a pause their eye is taken to go on from the bobbin that they chose, whether or not it was gold.
+import ./blame { Stretch, Suspect, likeliest, suspects, switch_explains }
+import ./pattern { carried }
+import ./piece { Piece }
+
+pub type Verdict =
+  | kept      // They began on gold, and chose it.
+  | regained  // They began on a plain thread, but chose gold.
+  | stayed    // They began on a plain thread, and followed it without a slip.
+  | jumped(Suspect)
+  | unexplained
+
+// `gold` is the place that was the right answer, and `suspects` has the blamed crossing's rivals
+// as well as itself.
+pub data Finding {
+  key pause: Int,
+  stretch: Stretch,
+  gold: Int,
+  verdict: Verdict,
+  suspects: List<Suspect>,
+}
+
+pub fn Finding.is_right(self) -> Bool { @verdict is :kept | :regained }
+
+pub fn Finding.blamed(self) -> Suspect? {
+  if @verdict is :jumped(suspect) { suspect } else { none }
+}
+
+pub fn review(piece: Piece, answers: [Int]) -> List<Finding> {
+  List.filled_by(answers.size, pause => judge(piece, answers, pause))
+}
+
+fn judge(piece: Piece, answers: [Int], pause: Int) -> Finding {
+  spec seen = result.stretch
+  spec is_lost =
+    not result.is_right() and carried(piece.pattern, seen.start, seen.from, seen.to) != seen.answer
+  claim seen.to == piece.pauses[pause] and seen.answer == answers[pause]
+  claim if pause == 0 { seen.from == 0 and seen.start == piece.gold }
+  claim if pause > 0 {
+    seen.from == piece.pauses[pause - 1] and seen.start == answers[pause - 1]
+  }
+
+  // Nobody is faulted for a right answer, or praised for a wrong one.
+  claim result.gold == carried(piece.pattern, piece.gold, 0, seen.to)
+  claim result.is_right() == (seen.answer == result.gold)
+
+  // A crossing is blamed only if switching threads there leads to the player's answer.
+  claim if result.verdict is :jumped(blamed) {
+    is_lost and switch_explains(piece.pattern, seen, blamed.row)
+  }
+
+  // When none does, the review says so, and it never says so otherwise.
+  claim (result.verdict is :unexplained)
+    == (is_lost
+      and every row in seen.from..seen.to { not switch_explains(piece.pattern, seen, row) })
+
+  start = if pause == 0 { piece.gold } else { answers[pause - 1] }
+  (from, to) = (piece.stretch_start(pause), piece.pauses[pause])
+  stretch = Stretch { from, to, start, answer: answers[pause] }
+  gold = piece.gold_place(to)
+  var finding = Finding { pause, stretch, gold, verdict: :unexplained, suspects: [] }
+  if stretch.answer == gold {
+    finding.verdict = if start == piece.gold_place(from) { :kept } else { :regained }
+  } else if stretch.answer == piece.pattern.follow(start, from, to) {
+    finding.verdict = :stayed
+  } else {
+    finding.suspects = suspects(piece.pattern, stretch)
+    if likeliest(finding.suspects) is some(blamed) { finding.verdict = :jumped(blamed) }
+  }
+
+  finding
+}
