@@ -1,0 +1,72 @@
+// One game, from the showing of the gold bobbin to the last answer.
+import ./piece { Piece }
+
+// The bobbins wait this long before each stretch, so that the player's eye can settle on one.
+const settling_millis = 1200
+
+pub type Phase = showing | settling | working | asking | finished
+
+// `elapsed` is the milliseconds spent so far on settling, or on the row that's being worked.
+pub type Game {
+  pub readonly piece: Piece,
+  pub readonly phase: Phase = :showing,
+  pub readonly rows_done: Int = 0,
+  pub readonly answers: List<Int> = [],
+  elapsed: Int = 0,
+}
+  claim every answer in @answers { 0 <= answer < @piece.pattern.bobbins }
+  // The game is over just when every pause has its answer, and by then every row has been worked.
+  claim @answers.size <= @piece.pauses.size
+  claim (@phase == :finished) == (@answers.size == @piece.pauses.size)
+  claim if @phase == :finished { @rows_done == @piece.pattern.rows.size }
+  // The bobbins never go past a pause that hasn't been answered, and only stop to ask at one.
+  claim if @phase != :finished { 0 <= @rows_done <= @piece.pauses[@answers.size] }
+  claim if @phase != :finished {
+    (@phase == :asking) == (@rows_done == @piece.pauses[@answers.size])
+  }
+
+pub fn Game.new(take piece: Piece) -> Game { Game { piece } }
+
+pub fn Game.is_running(self) -> Bool { @phase is :settling | :working }
+
+pub fn Game.begin(edit self) {
+  if @phase == :showing { @phase = :settling }
+}
+
+pub fn Game.advance(edit self, millis: Size) {
+  // However late a frame comes, no row is skipped.
+  claim old @rows_done <= @rows_done <= old @rows_done + 1
+  claim @answers == old @answers
+
+  if not @is_running() { return }
+  @elapsed += millis
+  if @phase == :settling {
+    if @elapsed < settling_millis { return }
+    @phase = :working
+  } else {
+    if @elapsed < @piece.pattern.rows[@rows_done].millis { return }
+    @rows_done += 1
+    if @rows_done == @piece.pauses[@answers.size] { @phase = :asking }
+  }
+
+  @elapsed = 0
+}
+
+pub fn Game.point_to(edit self, place: Int) {
+  require 0 <= place < @piece.pattern.bobbins
+  claim if old @phase == :asking {
+    @answers == old @answers + [place]
+  } else {
+    identical(self, old self)
+  }
+
+  if @phase != :asking { return }
+  @answers.push(place)
+  @phase = if @answers.size == @piece.pauses.size { :finished } else { :settling }
+}
+
+// How much of the next row has been worked, from 0 to 1.
+pub fn Game.row_share(self) -> F64 {
+  if @phase != :working { return 0.0 }
+  F64(@elapsed) / F64(@piece.pattern.rows[@rows_done].millis)
+}
