@@ -19,7 +19,7 @@ const courses_in_first_stretch = 3
 
 // A stitch makes the course's turns that have a letter, and waits during those that have a dot.
 table Stitch | steps: Str {
-  half       | "CT..."
+  half       | "C..T."
   tulle      | "CT.T."
   cloth      | "CTC.."
   whole      | "CTCT."
@@ -51,8 +51,8 @@ pub fn Design.piece(self) -> Piece {
 fn choose_motif(edit rng: random.Rng, bobbins: Int) -> List<List<Stitch>> {
   var motif = List<List<Stitch>>()
   for course in 0..courses_in_motif {
-    // The first two courses join every pair to both its neighbors, so the lace holds together.
-    choices = Stitch.all.filter(stitch => stitch != :open or course >= 2)
+    // Only every third course may leave holes, so that the lace holds together.
+    choices = Stitch.all.filter(stitch => stitch != :open or course % 3 == 2)
     motif.push(choose_course(edit rng, bobbins, course % 2 * 2, choices))
   }
 
