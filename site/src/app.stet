@@ -1,27 +1,28 @@
-import ./design { Design }
-import ./lace { Lace }
+import ./bobbin { BobbinPaints }
 import ./level { Level }
-import ./threads { Dyed, Threads }
+import ./play
+import ./working { Working }
 
 view Page() {
-  <main class="dark row">
-    for level in Level.all {
-      <Sample design={Design { level, number: 7 }}/>
-    }
-  </main>
+  <div class="page">
+    <BobbinPaints/>
+    <header>
+      <h1>"Follow the " <em>"Gold"</em> " Bobbin"</h1>
+      <Levels/>
+    </header>
+    <main>
+      if play.game.phase == :finished { <h2>"The lace is finished."</h2> } else { <Working/> }
+    </main>
+  </div>
 }
 
-view Sample(design: Design) {
-  piece = design.piece()
-  lace = Lace(piece.pattern)
-  gold = Dyed { thread: piece.gold, from: 0, to: lace.rows.size, dye: :gold }
-
-  <svg
-    viewBox="{-lace.width() / 2.0} 0 {lace.width()} {lace.length()}"
-    width={lace.width()}
-    role="img"
-    aria-label="{design.level.title} lace"
-  >
-    <Threads lace={lace} strands={lace.between(0, lace.rows.size)} dyed={[gold]}/>
-  </svg>
+view Levels() {
+  <div class="segmented" role="group" aria-label="Level">
+    for level in Level.all {
+      is_chosen = level == play.design.level
+      <button aria-pressed={is_chosen} on.click={if not is_chosen { play.start_new(level) }}>
+        {level.title}
+      </button>
+    }
+  </div>
 }

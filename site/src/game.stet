@@ -65,8 +65,10 @@ pub fn Game.point_to(edit self, place: Int) {
   @phase = if @answers.size == @piece.pauses.size { :finished } else { :settling }
 }
 
-// How much of the next row has been worked, from 0 to 1.
-pub fn Game.row_share(self) -> F64 {
-  if @phase != :working { return 0.0 }
-  F64(@elapsed) / F64(@piece.pattern.rows[@rows_done].millis)
+// The row to draw, and how much of it has been worked, from 0 to 1.
+pub fn Game.moment(self) -> (Int, F64) {
+  rows = @piece.pattern.rows
+  if @rows_done == rows.size { return (@rows_done - 1, 1.0) }
+  if @phase != :working { return (@rows_done, 0.0) }
+  (@rows_done, F64(@elapsed) / F64(rows[@rows_done].millis))
 }

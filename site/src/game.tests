@@ -10,10 +10,10 @@ test "nothing moves until the game has begun and the eye has settled" {
   expect game.phase == :showing
   game.begin()
   game.advance(1199)
-  expect game.phase == :settling and game.row_share() == 0.0
+  expect game.phase == :settling and game.moment() == (0, 0.0)
   game.advance(1)
   game.advance(125)
-  expect game.rows_done == 0 and game.row_share() == 0.25
+  expect game.moment() == (0, 0.25)
 }
 
 test "the bobbins wait at each pause for just one answer" {

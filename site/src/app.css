@@ -1,0 +1,13 @@
+.page { max-width: 80rem; margin-inline: auto; padding: 1rem 1.5rem; outline: none }
+
+header { display: flex; flex-wrap: wrap; align-items: center; gap: 0.75rem; margin-bottom: 1rem }
+h1 { flex: 1; margin: 0; font-size: 2rem; font-weight: 400; white-space: nowrap }
+.segmented { background: var(--muted) }
+main { display: grid; grid-template-columns: minmax(0, 1fr); gap: 1rem }
+
+@media (max-width: 40rem) {
+  .page { padding-inline: 1rem }
+  h1 { font-size: 1.5rem }
+  .segmented { order: 1; width: 100% }
+  .segmented button { flex: 1 }
+}

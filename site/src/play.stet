@@ -1,0 +1,37 @@
+// The game that's on the page, and the clock that drives it.
+import ./design { Design, highest_number }
+import ./game { Game }
+import ./lace { Lace }
+import ./level { Level }
+
+// After a stall, the bobbins go on from about where they were last seen.
+const longest_frame_millis = 50
+
+pub var design = fresh_design(:apprentice)
+pub live piece = @design.piece()
+pub live lace = Lace(@piece.pattern)
+pub var game = Game(@piece)
+
+fn fresh_design(level: Level) -> Design {
+  Design { level, number: 1 + Random.below(highest_number) }
+}
+
+pub fn start_new(level: Level) {
+  @design = fresh_design(level)
+  start_again()
+}
+
+pub fn start_again() { @game = Game(@piece) }
+pub fn begin() { @game.begin() }
+pub fn point_to(place: Int) { @game.point_to(place) }
+
+task work {
+  run while @game.is_running()
+
+  var last_frame = await Window.next_frame()
+  loop {
+    now = await Window.next_frame()
+    @game.advance((now.round() - last_frame.round()).to_int_clamped(0, longest_frame_millis))
+    last_frame = now
+  }
+}

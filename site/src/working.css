@@ -1,0 +1,48 @@
+.stage { height: clamp(15rem, 100dvh - 13.5rem, 46rem) }
+
+.choice {
+  fill: #fff1;
+  stroke: transparent;
+  stroke-width: 3;
+  outline: none;
+  cursor: pointer;
+  touch-action: manipulation;
+}
+
+.choice:focus-visible, .chosen { fill: #fff3; stroke: var(--linen); stroke-width: 3 }
+@media (hover: hover) { .choice:hover { fill: #fff3; stroke: var(--linen) } }
+
+.chosen { animation: fade 0.5s 0.6s forwards }
+@keyframes fade { to { opacity: 0 } }
+
+.progress, .prompt {
+  display: flex;
+  align-items: center;
+  width: min(100%, 46rem);
+  margin-inline: auto;
+}
+
+.progress { gap: 0.4rem }
+progress { flex: 1; min-width: 0; height: 3px; background: var(--border) }
+
+.pause {
+  display: grid;
+  flex: none;
+  place-items: center;
+  width: 1.6rem;
+  height: 1.6rem;
+  border: 1px solid var(--border);
+  border-radius: 50%;
+  color: var(--muted-foreground);
+  font-size: 0.8rem;
+}
+
+.answered { background: var(--linen); color: var(--night); font-weight: 700 }
+
+.prompt { justify-content: space-between; gap: 1rem }
+.prompt button { min-width: 8rem; min-height: 3rem; font-size: 1.1rem }
+
+@media (max-width: 40rem) {
+  .stage { height: auto; margin-inline: -1rem }
+  .prompt { flex-direction: column; text-align: center }
+}

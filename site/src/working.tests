@@ -1,0 +1,40 @@
+import test_tabs { css, open_tab, wait }
+
+import ./player { answer, bobbin_order, gold_thread, heading, letters, place_of, wait_for_pause }
+
+with test_tabs
+
+test "one bobbin is shown as gold, and all turn plain when the game begins" {
+  tab = open_tab("/")
+  named = letters[place_of(tab, gold_thread(tab))]
+  expect heading(tab) == "Bobbin {named} carries the gold thread."
+  expect tab.count(css(".bobbin[data-dye=gold]")) == 1
+  tab.click("Begin")
+  expect heading(tab) == "Keep your eye on {named}."
+  always(() => tab.count(css("[data-dye=gold]")) == 0, () => wait_for_pause(tab))
+}
+
+test "the bobbins wait at a pause, and take one answer" {
+  tab = open_tab("/")
+  tab.click("Begin")
+  wait_for_pause(tab)
+  order = bobbin_order(tab)
+  wait(1m)
+  expect bobbin_order(tab) == order and tab.has_text(css(".prompt"), "Pause 1 of 3.")
+  tab.double_click("Bobbin C")
+  expect heading(tab) == "Keep your eye on C."
+  expect tab.texts(css(".pause")) == ["C", "?", "?"]
+}
+
+test "another level starts afresh, but the level that's chosen leaves the game alone" {
+  tab = open_tab("/")
+  tab.click("Begin")
+  answer(tab, "H")
+  tab.click("Apprentice")
+  expect tab.texts(css(".pause")) == ["H", "?", "?"]
+  wait(2s)
+  tab.click("Lacemaker")
+  wait(5s)
+  expect tab.texts(css(".pause")) == ["?", "?", "?", "?"]
+  expect bobbin_order(tab) == [0, 1, 2, 3, 4, 5, 6, 7, 8, 9, 10, 11] and tab.is_visible("Begin")
+}
