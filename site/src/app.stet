@@ -1,6 +1,7 @@
 import ./bobbin { BobbinPaints }
 import ./level { Level }
 import ./play
+import ./reviewing { Reviewing }
 import ./working { Working }
 
 view Page() {
@@ -11,7 +12,7 @@ view Page() {
       <Levels/>
     </header>
     <main>
-      if play.game.phase == :finished { <h2>"The lace is finished."</h2> } else { <Working/> }
+      if play.game.phase == :finished { <Reviewing/> } else { <Working/> }
     </main>
   </div>
 }

@@ -1,5 +1,5 @@
 import ./fan { Pose }
-import ./threads { Dye }
+import ./dye { Dye }
 
 const turned_wood = """
   M0 0 C7 0 8 9 3 13 Q8 15 8 18 H-8 Q-8 15 -3 13 C-8 9 -7 0 0 0 Z

@@ -56,3 +56,10 @@ pub fn Lace.curve(self, strand: Strand) -> Curve {
   arriving = Point { x: end.x - below.slope / 3.0, y: end.y - row_height / 3.0 }
   Curve { start, leaving, arriving, end }
 }
+
+// The middle of the crossing that the thread in `place` makes in this row.
+pub fn Lace.crossing(self, row: Int, place: Int) -> Point {
+  meeting = @rows[row].filter(strand => strand.from == place or strand.to == place)
+  middles = meeting.map(strand => @curve(strand).first(0.5).end)
+  middles[0].toward(middles[1], 0.5)
+}

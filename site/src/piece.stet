@@ -25,3 +25,10 @@ pub fn Piece.stretch_start(self, pause: Int) -> Int {
 }
 
 pub fn Piece.gold_place(self, rows_done: Int) -> Int { @pattern.follow(@gold, 0, rows_done) }
+
+pub fn Piece.thread_at(self, rows_done: Int, place: Int) -> Int {
+  // Making a row's crossings a second time undoes them.
+  var thread = place
+  for row in reverse 0..rows_done { thread = @pattern.rows[row].moved(thread) }
+  thread
+}

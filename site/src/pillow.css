@@ -7,7 +7,7 @@
 
 .leash {
   stroke: var(--dye);
-  stroke-width: 3.6;
+  stroke-width: 3;
   stroke-linecap: round;
   transition: stroke 0.8s;
 }

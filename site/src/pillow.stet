@@ -4,7 +4,8 @@ import ./fan { letter, moving_pose, resting_pose }
 import ./lace { Lace, Point }
 import ./strands { Strand }
 import ./tension { lane_width, row_height }
-import ./threads { Dyed, Threads, dye_of }
+import ./threads { Threads }
+import ./dye { Dyed, dye_of }
 
 const lace_scale = 1.55
 

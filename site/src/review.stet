@@ -17,6 +17,7 @@ pub data Finding {
   key pause: Int,
   stretch: Stretch,
   gold: Int,
+  began_on_gold: Bool,
   verdict: Verdict,
   suspects: List<Suspect>,
 }
@@ -59,9 +60,10 @@ fn judge(piece: Piece, answers: [Int], pause: Int) -> Finding {
   (from, to) = (piece.stretch_start(pause), piece.pauses[pause])
   stretch = Stretch { from, to, start, answer: answers[pause] }
   gold = piece.gold_place(to)
-  var finding = Finding { pause, stretch, gold, verdict: :unexplained, suspects: [] }
+  began_on_gold = start == piece.gold_place(from)
+  var finding = Finding { pause, stretch, gold, began_on_gold, verdict: :unexplained, suspects: [] }
   if stretch.answer == gold {
-    finding.verdict = if start == piece.gold_place(from) { :kept } else { :regained }
+    finding.verdict = if began_on_gold { :kept } else { :regained }
   } else if stretch.answer == piece.pattern.follow(start, from, to) {
     finding.verdict = :stayed
   } else {

@@ -4,10 +4,10 @@ import math { pi }
 
 import ./pattern { Pattern }
 
-pub const row_height = 12.0
+pub const row_height = 13.0
 pub const lane_width = 40.0
 
-const thread_gap = 6.6
+const thread_gap = 6.0
 const furthest_lean = lane_width / 2.0 - thread_gap
 const bow_for_each_row = 5.0
 

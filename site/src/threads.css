@@ -1,17 +1,17 @@
 path {
   fill: none;
   stroke: var(--dye);
-  stroke-width: 2.8;
+  stroke-width: 2;
   stroke-linecap: round;
 }
 
 [data-dye="gold"],
 [data-dye="strayed"] {
-  stroke-width: 3.8;
+  stroke-width: 2.9;
 }
 
 .edge {
   stroke: var(--velvet);
-  stroke-width: 5.6;
+  stroke-width: 4.1;
   stroke-linecap: butt;
 }

@@ -1,17 +1,7 @@
+import ./dye { Dye, Dyed, dye_of }
 import ./lace { Lace }
 import ./pattern { Layer }
 import ./strands { Strand }
-
-// `strayed` is for a plain thread that the player followed by mistake.
-pub type Dye = plain | strayed | gold
-
-// A length of one thread to be colored, from the row `from` up to the row `to`.
-pub data Dyed { thread: Int, from: Int, to: Int, dye: Dye }
-
-pub fn dye_of(strand: Strand, dyed: [Dyed]) -> Dye {
-  dyed.first_where(it => it.thread == strand.thread and it.from <= strand.row < it.to)?.dye
-    else :plain
-}
 
 // Draws the first `share` of each strand. Those that go over are drawn last, on a dark edge.
 pub view Threads(lace: Lace, strands: [Strand], dyed: [Dyed], share: F64 = 1.0) {

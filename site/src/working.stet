@@ -2,15 +2,11 @@
 import ./fan { letter, resting_pose }
 import ./pillow { Cover, Pillow }
 import ./play
-import ./threads { Dyed }
+import ./dye { Dyed, gilded }
 
 pub view Working() {
   // Once the game has begun, nothing that's drawn says which thread is gold.
-  live dyed: List<Dyed> = if play.game.phase == :showing {
-    [Dyed { thread: play.piece.gold, from: 0, to: 1, dye: :gold }]
-  } else {
-    []
-  }
+  live dyed: List<Dyed> = if play.game.phase == :showing { [gilded(play.piece)] } else { [] }
 
   <div class="stage">
     (row, share) = play.game.moment()

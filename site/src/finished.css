@@ -1,0 +1,56 @@
+.finished { position: relative; overflow: hidden }
+.finished :global(.zoomable-frame) { background: none; border: 0 }
+
+.whole-lace { display: block; width: 100%; max-height: 130dvh }
+.sideways .whole-lace { height: clamp(17rem, 100dvh - 27rem, 28rem) }
+
+/* The cloth slides off in the direction that the lace was made. */
+.cloth {
+  position: absolute;
+  inset: 0;
+  background: var(--madder);
+  outline: 2px dashed #e9c9c4;
+  outline-offset: -1rem;
+  translate: 0 101%;
+  animation: uncover 2s ease-in-out;
+}
+
+.sideways .cloth { translate: 101% 0 }
+@keyframes uncover { from { translate: 0 0; box-shadow: 0 0 3rem 1rem #000 } }
+@media (prefers-reduced-motion: reduce) { .cloth { animation: none } }
+
+.fringe { stroke: var(--dye); stroke-width: 2; stroke-linecap: round }
+
+.pause-line path { stroke: #aab4d870; stroke-width: 0.8; stroke-dasharray: 3 3 }
+.pause-line circle { fill: var(--stray) }
+.pause-line.right circle { fill: var(--gold) }
+.pause-line text { fill: var(--night); font-weight: 700; text-anchor: middle }
+
+.answer { fill: #5fe3db; stroke: var(--night); stroke-width: 1.2 }
+.blamed { fill: none; stroke: var(--stray); stroke-width: 2.2; filter: drop-shadow(0 0 2px var(--stray)) }
+.rival { fill: none; stroke: var(--stray); stroke-width: 1.5; stroke-dasharray: 3 1.7 }
+
+.loupe {
+  flex: none;
+  width: 4.5rem;
+  height: 4.5rem;
+  border: 2px solid var(--border);
+  border-radius: 50%;
+  background: var(--velvet);
+}
+
+@media (min-width: 48rem) { .loupe { rotate: -90deg } }
+
+.legend {
+  display: flex;
+  flex-wrap: wrap;
+  justify-content: center;
+  gap: 0.2rem 1.5rem;
+  margin: -0.4rem 0;
+  padding: 0;
+  color: var(--muted-foreground);
+  font-size: 0.85rem;
+}
+
+.legend li { display: flex; align-items: center; gap: 0.35rem; margin: 0 }
+.legend svg { width: 1.3rem; overflow: visible }

@@ -1,0 +1,55 @@
+// The screen that follows a game.
+import ./dye { Dyed, revealed }
+import ./finished { FinishedLace, Legend, Loupe }
+import ./play
+import ./review { Finding, review }
+import ./wording
+
+pub view Reviewing() {
+  live findings = review(play.game.piece, play.game.answers)
+  live dyed = revealed(play.game.piece, @findings)
+
+  <Summary findings={@findings}/>
+  <FinishedLace lace={play.lace} findings={@findings} dyed={@dyed}/>
+  <Legend/>
+  <ol class="findings">
+    for finding in @findings { <FindingCard finding={finding} dyed={@dyed}/> }
+  </ol>
+}
+
+view Summary(findings: [Finding]) {
+  right = findings.count(it => it.is_right())
+  crossings = play.piece.pattern.rows.sum(row => row.lefts.size)
+  level = play.design.level
+
+  <div class="summary">
+    <div class="headline" tabindex="-1" autofocus>
+      <h2>{wording.headline(findings)}</h2>
+      <p>
+        "{right} of {findings.size} right · {crossings} crossings · piece no. {play.design.number}"
+      </p>
+    </div>
+    <div class="row">
+      <button class="ghost" on.click={play.start_again()}>"Same piece again"</button>
+      if right == findings.size and level.harder() is some(harder) {
+        <button class="ghost" on.click={play.start_new(level)}>"New piece"</button>
+        <button class="primary" on.click={play.start_new(harder)}>
+          "Move up to {harder.title}"
+        </button>
+      } else {
+        <button class="primary" on.click={play.start_new(level)}>"New piece"</button>
+      }
+    </div>
+  </div>
+}
+
+view FindingCard(finding: Finding, dyed: [Dyed]) {
+  <li class="finding" class.right={finding.is_right()}>
+    <div class="top">
+      <Loupe lace={play.lace} finding={finding} dyed={dyed}/>
+      <h3><small>"Pause {finding.pause + 1} "</small>{wording.title(finding)}</h3>
+    </div>
+    <p class="outcome">{wording.outcome(finding)}</p>
+    if wording.explanation(finding, play.piece.pattern) is some(why) { <p class="why">{why}</p> }
+  </li>
+}
