@@ -88,12 +88,12 @@ view Marks(lace: Lace, finding: Finding) {
     for suspect in finding.suspects {
       at = lace.crossing(suspect.row, suspect.place)
       if finding.blamed() == suspect {
-        <circle class="blamed" cx={at.x} cy={at.y} r="13"/>
+        <circle class="blamed" cx={at.x.to_fixed(1)} cy={at.y.to_fixed(1)} r="13"/>
       } else {
-        <circle class="rival" cx={at.x} cy={at.y} r="7"/>
+        <circle class="rival" cx={at.x.to_fixed(1)} cy={at.y.to_fixed(1)} r="7"/>
       }
     }
-    <circle class="answer" cx={answer.x} cy={answer.y} r="4"/>
+    <circle class="answer" cx={answer.x.to_fixed(1)} cy={answer.y.to_fixed(1)} r="4"/>
   </g>
 }
 

@@ -1,5 +1,5 @@
 // Plays the page as a person would, knowing only what it shows.
-import test_tabs { BrowserTab, becomes_true, css }
+import test_tabs { BrowserTab, css, wait }
 
 pub const letters: List<Text> = ["A", "B", "C", "D", "E", "F", "G", "H", "I", "J", "K", "L"]
 
@@ -18,8 +18,13 @@ pub fn bobbin_pose(tab: BrowserTab, thread: Int) -> List<F64> {
 
 // The threads of the bobbins that are drawn, from left to right.
 pub fn bobbin_order(tab: BrowserTab) -> List<Int> {
-  xs = List.filled_by(tab.count(css(".bobbin")), thread => bobbin_pose(tab, thread)[0])
-  List.filled_by(xs.size, thread => thread).sorted_by(thread => xs[thread])
+  reordered(tab, List.filled_by(tab.count(css(".bobbin")), thread => thread))
+}
+
+// The bobbins lie in a fan, so they go by their angles. Two that are level haven't yet passed.
+pub fn reordered(tab: BrowserTab, threads: [Int]) -> List<Int> {
+  angles = List.filled_by(threads.size, thread => bobbin_pose(tab, thread)[2])
+  threads.sorted_by(thread => -angles[thread])
 }
 
 pub fn place_of(tab: BrowserTab, thread: Int) -> Int {
@@ -35,7 +40,12 @@ pub fn gold_thread(tab: BrowserTab) -> Int {
 }
 
 pub fn wait_for_pause(tab: BrowserTab) {
-  expect becomes_true(60s, () => tab.count(css(".choice")) > 0)
+  for _ in 0..20 {
+    if tab.count(css(".choice")) > 0 { return }
+    wait(2s)
+  }
+
+  panic("the bobbins never paused")
 }
 
 pub fn answer(tab: BrowserTab, letter: Str) {

@@ -1,0 +1,107 @@
+import test_tabs { BrowserTab, css, open_tab, wait }
+
+import ./player { gold_thread, heading, letters, numbers_in, place_of, wait_for_pause }
+import ./watching { Crossing, crossings_in, trace_lace, watch_stretch }
+
+with test_tabs
+
+fn choose_thread(tab: BrowserTab, thread: Int) {
+  wait_for_pause(tab)
+  tab.click("Bobbin {letters[place_of(tab, thread)]}")
+}
+
+fn center_of(tab: BrowserTab, selector: Str) -> List<F64> {
+  ["cx", "cy"].flat_map(name => numbers_in(tab.attribute(css(selector), name) else ""))
+}
+
+fn rows_where_met(rows: [List<Crossing>], a: Int, b: Int) -> List<Int> {
+  List
+    .filled_by(rows.size, row => row)
+    .filter(
+      row => rows[row].any(it => (it.over, it.under) == (a, b) or (it.over, it.under) == (b, a))
+    )
+}
+
+test "the lace has just the crossings that the bobbins made, and the gold is where it began" {
+  set_time_limit(120s)
+  tab = open_tab("/")
+  tab.set_frame_rate(20)
+  tab.click(each("Apprentice", "Lacemaker"))
+  gold = gold_thread(tab)
+  tab.click("Begin")
+  var played = List<List<Crossing>>()
+  for _ in 0..tab.count(css(".pause")) {
+    played.append(watch_stretch(tab))
+    tab.click("Bobbin A")
+  }
+
+  drawn = trace_lace(tab)
+  expect played.size > 30 and drawn.map(row => crossings_in(row)) == played
+  expect tab.has_text(css(".headline"), "· {played.sum(row => row.size)} crossings")
+  for row in drawn {
+    for thread, stroke in row { expect (stroke.dye == "gold") == (thread == gold) }
+  }
+}
+
+test "a wrong thread is blamed on a crossing with the gold, or else on none" {
+  set_time_limit(120s)
+  tab = open_tab("/")
+  tab.set_frame_rate(20)
+  gold = gold_thread(tab)
+  wrong = (gold + each(1..8)) % 8
+  tab.click("Begin")
+  played = watch_stretch(tab)
+  outcome =
+    "You chose {letters[place_of(tab, wrong)]}, but {letters[place_of(tab, gold)]} was gold."
+  for _ in 0..3 { choose_thread(tab, wrong) }
+
+  drawn = trace_lace(tab).map(row => row[wrong])
+  titles = tab.texts(css("h3"))
+  (pin_x, pin_y) = drawn[played.size - 1].bottom
+  expect center_of(tab, ".whole-lace [data-pause='1'] .answer") == [pin_x, pin_y]
+  expect tab.texts(css(".outcome"))[0] == outcome and tab.has_text(css(".headline"), "0 of 3 right")
+  expect titles[1..] == ["Pause 2 Still astray", "Pause 3 Still astray"]
+
+  meetings = rows_where_met(played, gold, wrong)
+  if meetings.is_empty() {
+    expect titles[0] == "Pause 1 No crossing to blame"
+      and tab.count(css(".whole-lace .blamed")) == 0
+    return
+  }
+
+  row = drawn.find_where(it => it.dye == "strayed") else panic("the wrong thread isn't colored")
+  ring = center_of(tab, ".whole-lace .blamed")
+  expect meetings.has(row) and titles[0] == "Pause 1 A slip at row {row + 1}"
+  expect drawn[row].top.1 < ring[1] < drawn[row].bottom.1
+  expect ring[0].is_near((drawn[row].top.0 + drawn[row].bottom.0) / 2.0, 3.0)
+  expect tab.count(css(".whole-lace .rival")) == meetings.size - 1
+  rivals = if meetings.size == 1 { "No other crossing" } else { "of {meetings.size} crossings" }
+  expect tab.has_text(css(".why"), rivals)
+}
+
+test "someone who keeps to the gold is blamed for nothing, and is offered the next level" {
+  tab = open_tab("/")
+  tab.set_frame_rate(20)
+  gold = gold_thread(tab)
+  tab.click("Begin")
+  for _ in 0..3 { choose_thread(tab, gold) }
+  wait(2s)
+  expect heading(tab) == "You found the gold at every pause."
+  expect tab.has_text(css(".headline"), "3 of 3 right")
+  expect tab.count(css(".whole-lace .blamed, .whole-lace [data-dye=strayed]")) == 0
+  tab.click("Move up to Lacemaker")
+  expect tab.count(css(".bobbin")) == 12
+}
+
+test "the same piece can be played again, or a new one" {
+  tab = open_tab("/")
+  tab.set_frame_rate(20)
+  name = tab.texts(css(".cover text"))
+  tab.click("Begin")
+  for _ in 0..3 { choose_thread(tab, 0) }
+  wait(2s)
+  button = each("Same piece again", "New piece")
+  tab.click(button)
+  expect (tab.texts(css(".cover text")) == name) == (button == "Same piece again")
+  expect tab.texts(css(".pause")) == ["?", "?", "?"] and tab.is_focused("Begin")
+}
