@@ -1,9 +1,9 @@
 .summary { display: flex; flex-wrap: wrap; align-items: center; justify-content: space-between; gap: 0.75rem }
 .headline { outline: none }
 
-/* The words wait for the cloth. Meanwhile, a second click on the last bobbin can't press a button. */
+/* The words wait for the cloth to start moving. */
 .summary, .findings { animation: appear 0.5s 0.6s backwards }
-@keyframes appear { from { opacity: 0; pointer-events: none } }
+@keyframes appear { from { opacity: 0 } }
 
 .findings {
   display: grid;

@@ -9,15 +9,23 @@ pub view Reviewing() {
   live findings = review(play.game.piece, play.game.answers)
   live dyed = revealed(play.game.piece, @findings)
 
-  <Summary findings={@findings}/>
+  // The buttons wait a moment, or a double click on the last bobbin could throw the review away.
+  var is_ready = false
+
+  task get_ready {
+    await sleep(700ms)
+    @is_ready = true
+  }
+
+  <Summary findings={@findings} is_ready={@is_ready}/>
   <FinishedLace lace={play.lace} findings={@findings} dyed={@dyed}/>
   <Legend/>
-  <ol class="findings">
+  <ol class="findings" inert={not @is_ready}>
     for finding in @findings { <FindingCard finding={finding} dyed={@dyed}/> }
   </ol>
 }
 
-view Summary(findings: [Finding]) {
+view Summary(findings: [Finding], is_ready: Bool) {
   right = findings.count(it => it.is_right())
   crossings = play.piece.pattern.rows.sum(row => row.lefts.size)
   level = play.design.level
@@ -29,7 +37,7 @@ view Summary(findings: [Finding]) {
         "{right} of {findings.size} right · {crossings} crossings · piece no. {play.design.number}"
       </p>
     </div>
-    <div class="row">
+    <div class="row" inert={not is_ready}>
       <button class="ghost" on.click={play.start_again()}>"Same piece again"</button>
       if right == findings.size and level.harder() is some(harder) {
         <button class="ghost" on.click={play.start_new(level)}>"New piece"</button>

@@ -105,3 +105,13 @@ test "the same piece can be played again, or a new one" {
   expect (tab.texts(css(".cover text")) == name) == (button == "Same piece again")
   expect tab.texts(css(".pause")) == ["?", "?", "?"] and tab.is_focused("Begin")
 }
+
+test "the review's buttons can't be pressed in the moment after the last answer" {
+  tab = open_tab("/")
+  tab.set_frame_rate(20)
+  tab.click("Begin")
+  for _ in 0..3 { choose_thread(tab, 0) }
+  expect tab.attribute(css(".summary .row"), "inert") is not none
+  wait(1s)
+  expect tab.attribute(css(".summary .row"), "inert") is none
+}
