@@ -31,12 +31,14 @@ pub fn place_of(tab: BrowserTab, thread: Int) -> Int {
   bobbin_order(tab).find(thread) else panic("no such bobbin")
 }
 
-pub fn gold_thread(tab: BrowserTab) -> Int {
+pub fn gold_thread(tab: BrowserTab) -> Int { thread_dyed(tab, "gold") }
+
+pub fn thread_dyed(tab: BrowserTab, dye: Str) -> Int {
   for thread in bobbin_order(tab) {
-    if tab.count(css("[data-thread='{thread}'] .bobbin[data-dye=gold]")) == 1 { return thread }
+    if tab.count(css("[data-thread='{thread}'] .bobbin[data-dye={dye}]")) == 1 { return thread }
   }
 
-  panic("no bobbin is gold")
+  panic("no bobbin is {dye}")
 }
 
 pub fn wait_for_pause(tab: BrowserTab) {

@@ -30,3 +30,4 @@ h3 { margin: 0; color: var(--tone); font: 400 1.25rem / 1.15 var(--font-heading)
 h3 small { display: block; color: var(--muted-foreground); font: 0.8rem / 1.6 var(--font-sans) }
 .finding p { margin: 0; font-size: 0.9rem; line-height: 1.4 }
 .why { color: var(--muted-foreground) }
+.link { display: flex; align-self: start; gap: 0.35rem; margin-top: auto; font-size: 0.9rem }

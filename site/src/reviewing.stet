@@ -1,7 +1,10 @@
 // The screen that follows a game.
+import icons { Icon }
+
 import ./dye { Dyed, revealed }
 import ./finished { FinishedLace, Legend, Loupe }
 import ./play
+import ./replay { Replay }
 import ./review { Finding, review }
 import ./wording
 
@@ -52,6 +55,8 @@ view Summary(findings: [Finding], is_ready: Bool) {
 }
 
 view FindingCard(finding: Finding, dyed: [Dyed]) {
+  var is_replaying = false
+
   <li class="finding" class.right={finding.is_right()}>
     <div class="top">
       <Loupe lace={play.lace} finding={finding} dyed={dyed}/>
@@ -59,5 +64,11 @@ view FindingCard(finding: Finding, dyed: [Dyed]) {
     </div>
     <p class="outcome">{wording.outcome(finding)}</p>
     if wording.explanation(finding, play.piece.pattern) is some(why) { <p class="why">{why}</p> }
+    <button class="link" aria-label="Watch it again, up to pause {finding.pause + 1}" on.click={@is_replaying = true}>
+      <Icon name={icons.play}/>"Watch it again"
+    </button>
+    if @is_replaying {
+      <Replay pattern={play.piece.pattern} lace={play.lace} finding={finding} dyed={dyed} on.close={@is_replaying = false}/>
+    }
   </li>
 }

@@ -59,3 +59,15 @@ fn rivals(count: Int) -> Text {
     " It’s the likeliest of {count + 1} crossings that fit."
   }
 }
+
+// What a replay says while it shows this row.
+pub fn commentary(finding: Finding, row: Int) -> Text {
+  match finding.verdict {
+    :kept | :regained => "Here’s the way that the gold went."
+    :stayed => "You’re following the pink bobbin."
+    :jumped(suspect) if row < suspect.row => "Watch for the slip at row {suspect.row + 1}."
+    :jumped(suspect) if row == suspect.row => "Here your eye most likely jumped to the neighbor."
+    :jumped(_) => "From there, the pink bobbin leads to your answer."
+    :unexplained => "No single switch leads to your answer."
+  }
+}

@@ -1,0 +1,43 @@
+import test_tabs { BrowserTab, css, open_tab, wait }
+
+import ./player { answer, gold_thread, letters, place_of, thread_dyed }
+
+with test_tabs
+
+// A test's first piece is always the same. In it, C at the first pause is a slip at row 2.
+fn reviewed() -> BrowserTab {
+  tab = open_tab("/")
+  tab.set_frame_rate(20)
+  tab.click("Begin")
+  for letter in ["C", "E", "B"] { answer(tab, letter) }
+  wait(1s)
+  tab
+}
+
+fn shown(tab: BrowserTab) -> List<Text> { tab.texts(css(".cover text, .caption")) }
+
+test "a replay lingers on the slip, and ends with the pink bobbin at the player's answer" {
+  tab = reviewed()
+  tab.click("Watch it again, up to pause 1")
+  expect shown(tab) == ["Row 1: cross", "Watch for the slip at row 2."]
+  wait(3s)
+  expect shown(tab) == ["Row 2: twist", "Here your eye most likely jumped to the neighbor."]
+  wait(10s)
+  expect shown(tab)[1] == "You chose C, but G was gold."
+  expect letters[place_of(tab, gold_thread(tab))] == "G"
+  expect letters[place_of(tab, thread_dyed(tab, "strayed"))] == "C"
+  tab.click("Play")
+  expect shown(tab)[0] == "Row 1: cross"
+}
+
+test "the slider stops a replay at any moment, and one that's opened again starts over" {
+  tab = reviewed()
+  tab.click("Watch it again, up to pause 2")
+  tab.type("Moment", "155")
+  wait(5s)
+  expect shown(tab)[0].starts_with("Row 16:") and tab.is_visible("Play")
+  tab.press("escape")
+  tab.click("Watch it again, up to pause 2")
+  expect shown(tab)[0].starts_with("Row 11:") and tab.is_visible("Stop")
+  expect tab.value("Moment") == "100"
+}
