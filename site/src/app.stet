@@ -1,11 +1,12 @@
 import ./bobbin { BobbinPaints }
+import ./keys
 import ./level { Level }
 import ./play
 import ./reviewing { Reviewing }
 import ./working { Working }
 
 view Page() {
-  <div class="page">
+  <div class="page" on.keydown={keys.press(event)}>
     <BobbinPaints/>
     <header>
       <h1>"Follow the " <em>"Gold"</em> " Bobbin"</h1>

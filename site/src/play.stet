@@ -11,6 +11,7 @@ pub var design = fresh_design(:apprentice)
 pub live piece = @design.piece()
 pub live lace = Lace(@piece.pattern)
 pub var game = Game(@piece)
+pub var is_held = false
 
 fn fresh_design(level: Level) -> Design {
   Design { level, number: 1 + Random.below(highest_number) }
@@ -21,17 +22,32 @@ pub fn start_new(level: Level) {
   start_again()
 }
 
-pub fn start_again() { @game = Game(@piece) }
+pub fn start_again() {
+  @game = Game(@piece)
+  @is_held = false
+}
+
+pub fn hold() { @is_held = @game.is_running() }
+pub fn carry_on() { @is_held = false }
 pub fn begin() { @game.begin() }
 pub fn point_to(place: Int) { @game.point_to(place) }
 
 task work {
-  run while @game.is_running()
+  run while @game.is_running() and not @is_held
 
+  // After a hold, the player needs a moment to find their bobbin again.
+  if @game.phase == :working { await sleep(700ms) }
   var last_frame = await Window.next_frame()
   loop {
     now = await Window.next_frame()
     @game.advance((now.round() - last_frame.round()).to_int_clamped(0, longest_frame_millis))
     last_frame = now
+  }
+}
+
+task hold_when_away {
+  loop {
+    await Window.wait_for(["blur", "visibilitychange"])
+    hold()
   }
 }

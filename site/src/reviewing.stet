@@ -64,11 +64,21 @@ view FindingCard(finding: Finding, dyed: [Dyed]) {
     </div>
     <p class="outcome">{wording.outcome(finding)}</p>
     if wording.explanation(finding, play.piece.pattern) is some(why) { <p class="why">{why}</p> }
-    <button class="link" aria-label="Watch it again, up to pause {finding.pause + 1}" on.click={@is_replaying = true}>
+    <button
+      class="link"
+      aria-label="Watch it again, up to pause {finding.pause + 1}"
+      on.click={@is_replaying = true}
+    >
       <Icon name={icons.play}/>"Watch it again"
     </button>
     if @is_replaying {
-      <Replay pattern={play.piece.pattern} lace={play.lace} finding={finding} dyed={dyed} on.close={@is_replaying = false}/>
+      <Replay
+        pattern={play.piece.pattern}
+        lace={play.lace}
+        finding={finding}
+        dyed={dyed}
+        on.close={@is_replaying = false}
+      />
     }
   </li>
 }

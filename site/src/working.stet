@@ -66,6 +66,10 @@ view Prompt() {
           <h2>"Bobbin {letter(play.piece.gold)} carries the " <em>"gold"</em> " thread."</h2>
           <p>"It will turn plain, like the rest. Follow it, and point to it at each pause."</p>
         }
+        :settling | :working if play.is_held => {
+          <h2>"The bobbins are held."</h2>
+          <p>"They’ll go on from just where they are."</p>
+        }
         :settling => {
           <h2>"Keep your eye on {letter(play.game.answers.last() else play.piece.gold)}."</h2>
           <p>"The bobbins are about to move."</p>
@@ -84,6 +88,10 @@ view Prompt() {
     </div>
     if play.game.phase == :showing {
       <button class="primary" autofocus on.click={play.begin()}>"Begin"</button>
+    } else if play.is_held {
+      <button class="primary" on.click={play.carry_on()}>"Carry on"</button>
+    } else if play.game.phase == :working {
+      <button class="ghost" on.click={play.hold()}>"Hold"</button>
     }
   </div>
 }

@@ -38,3 +38,45 @@ test "another level starts afresh, but the level that's chosen leaves the game a
   expect tab.texts(css(".pause")) == ["?", "?", "?", "?"]
   expect bobbin_order(tab) == [0, 1, 2, 3, 4, 5, 6, 7, 8, 9, 10, 11] and tab.is_visible("Begin")
 }
+
+test "a game can be played by the keyboard" {
+  tab = open_tab("/")
+  tab.press("enter")
+  tab.press("b")
+  wait_for_pause(tab)
+  tab.press("i")
+  tab.press("h")
+  wait_for_pause(tab)
+  tab.press_in("Bobbin D", each("enter", "space"))
+  expect tab.texts(css(".pause")) == ["H", "D", "?"]
+}
+
+test "the bobbins keep still while they're held" {
+  tab = open_tab("/")
+  tab.click("Begin")
+  wait(3s)
+  match each("button", "key", "leaving") {
+    "button" => tab.click("Hold")
+    "key" => tab.press("escape")
+    else => {
+      tab.hide()
+      tab.show()
+    }
+  }
+
+  order = bobbin_order(tab)
+  wait(30s)
+  expect bobbin_order(tab) == order and heading(tab) == "The bobbins are held."
+  tab.click("Carry on")
+  wait_for_pause(tab)
+}
+
+test "a hold doesn't outlast its game" {
+  tab = open_tab("/")
+  tab.click("Begin")
+  wait(2s)
+  tab.click("Hold")
+  tab.click("Virtuoso")
+  tab.click("Begin")
+  wait_for_pause(tab)
+}
