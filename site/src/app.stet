@@ -1,3 +1,5 @@
+import widgets/toasts
+
 import ./bobbin { BobbinPaints }
 import ./keys
 import ./level { Level }
@@ -15,6 +17,7 @@ view Page() {
     <main>
       if play.game.phase == :finished { <Reviewing/> } else { <Working/> }
     </main>
+    <toasts.ToastList/>
   </div>
 }
 

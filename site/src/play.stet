@@ -1,13 +1,16 @@
 // The game that's on the page, and the clock that drives it.
+import router
+
 import ./design { Design, highest_number }
 import ./game { Game }
 import ./lace { Lace }
 import ./level { Level }
+import ./link { code_of, design_of }
 
 // After a stall, the bobbins go on from about where they were last seen.
 const longest_frame_millis = 50
 
-pub var design = fresh_design(:apprentice)
+pub var design = design_of(router.query("piece") else "") else fresh_design(:apprentice)
 pub live piece = @design.piece()
 pub live lace = Lace(@piece.pattern)
 pub var game = Game(@piece)
@@ -19,6 +22,7 @@ fn fresh_design(level: Level) -> Design {
 
 pub fn start_new(level: Level) {
   @design = fresh_design(level)
+  router.replace("?piece={code_of(@design)}")
   start_again()
 }
 
