@@ -1,6 +1,8 @@
 import widgets/toasts
+import widgets/tooltips
 
 import ./bobbin { BobbinPaints }
+import ./help { Help }
 import ./keys
 import ./level { Level }
 import ./play
@@ -13,11 +15,13 @@ view Page() {
     <header>
       <h1>"Follow the " <em>"Gold"</em> " Bobbin"</h1>
       <Levels/>
+      <Help/>
     </header>
     <main>
       if play.game.phase == :finished { <Reviewing/> } else { <Working/> }
     </main>
     <toasts.ToastList/>
+    <tooltips.Tooltips/>
   </div>
 }
 
@@ -25,7 +29,11 @@ view Levels() {
   <div class="segmented" role="group" aria-label="Level">
     for level in Level.all {
       is_chosen = level == play.design.level
-      <button aria-pressed={is_chosen} on.click={if not is_chosen { play.start_new(level) }}>
+      <button
+        aria-pressed={is_chosen}
+        data-tip="{level.bobbins} bobbins, {level.pauses} pauses"
+        on.click={if not is_chosen { play.start_new(level) }}
+      >
         {level.title}
       </button>
     }

@@ -78,5 +78,6 @@ test "a hold doesn't outlast its game" {
   tab.click("Hold")
   tab.click("Virtuoso")
   tab.click("Begin")
-  wait_for_pause(tab)
+  wait(20s)
+  expect heading(tab) == "Which bobbin is gold?"
 }
