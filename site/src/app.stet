@@ -7,6 +7,7 @@ import ./keys
 import ./level { Level }
 import ./play
 import ./reviewing { Reviewing }
+import ./sound { SoundSwitch }
 import ./working { Working }
 
 view Page() {
@@ -15,6 +16,7 @@ view Page() {
     <header>
       <h1>"Follow the " <em>"Gold"</em> " Bobbin"</h1>
       <Levels/>
+      <SoundSwitch/>
       <Help/>
     </header>
     <main>
