@@ -15,6 +15,8 @@
   --foreground: var(--linen);
   --card: #151c3a;
   --popover: #151c3a;
+  --secondary: #27325f;
+  --accent: #27325f;
   --muted: #1c2549;
   --muted-foreground: #aab4d8;
   --border: #323d6b;
@@ -33,7 +35,7 @@ em { color: var(--gold) }
   background: radial-gradient(ellipse at 50% 50%, #22306a, var(--velvet) 55%, #131b3e);
 }
 
-@media (max-width: 40rem) { .pillow.velvet { border-radius: 0 } }
+@media (max-width: 40rem) { h2 { font-size: 1.45rem } }
 
 [data-dye="plain"] { --dye: var(--linen) }
 [data-dye="gold"] { --dye: var(--gold) }

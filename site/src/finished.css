@@ -1,8 +1,9 @@
 .finished { position: relative; overflow: hidden }
 .finished :global(.zoomable-frame) { background: none; border: 0 }
 
-.whole-lace { display: block; width: 100%; max-height: 130dvh }
-.sideways .whole-lace { height: clamp(17rem, 100dvh - 27rem, 28rem) }
+/* The padding keeps the zoom buttons off the end of the lace. */
+.whole-lace { display: block; width: 100%; max-height: 130dvh; padding-bottom: 2.25rem }
+.sideways .whole-lace { padding-bottom: 0.5rem; height: clamp(17rem, 100dvh - 27rem, 28rem) }
 
 /* The cloth slides off in the direction that the lace was made. */
 .cloth {

@@ -40,6 +40,7 @@ pub view Pillow(lace: Lace, row: Int, share: F64, dyed: [Dyed], children: view()
     for place in 0..lace.bobbins {
       <text
         class="letter"
+        font-size={14 + lace.bobbins * 3 / 4}
         y="252"
         transform={resting_pose(place, lace.bobbins).transform()}
         aria-hidden="true"

@@ -31,3 +31,8 @@ h3 small { display: block; color: var(--muted-foreground); font: 0.8rem / 1.6 va
 .finding p { margin: 0; font-size: 0.9rem; line-height: 1.4 }
 .why { color: var(--muted-foreground) }
 .link { display: flex; align-self: start; gap: 0.35rem; margin-top: auto; font-size: 0.9rem }
+
+@media (max-width: 40rem) {
+  .summary .row { --gap: 0.25rem; width: 100% }
+  .summary button { flex: auto; padding-inline: 0.5rem }
+}

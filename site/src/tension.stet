@@ -4,8 +4,8 @@ import math { pi }
 
 import ./pattern { Pattern }
 
-pub const row_height = 13.0
-pub const lane_width = 40.0
+pub const row_height = 11.5
+pub const lane_width = 42.0
 
 const thread_gap = 6.0
 const furthest_lean = lane_width / 2.0 - thread_gap
