@@ -56,6 +56,21 @@ fn judge(piece: Piece, answers: [Int], pause: Int) -> Finding {
     == (is_lost
       and every row in seen.from..seen.to { not switch_explains(piece.pattern, seen, row) })
 
+  // Nobody is let off as having made no slip unless they truly kept to one thread.
+  claim (result.verdict is :stayed) == (not result.is_right() and not is_lost)
+
+  // No crossing that fits is left out of the running, or is riskier than the one that's blamed.
+  claim every other in result.suspects { switch_explains(piece.pattern, seen, other.row) }
+  claim every row in seen.from..seen.to {
+    if is_lost and switch_explains(piece.pattern, seen, row) {
+      any other in result.suspects { other.row == row }
+    }
+  }
+
+  claim if result.verdict is :jumped(blamed) {
+    every other in result.suspects { other.risk() <= blamed.risk() }
+  }
+
   start = if pause == 0 { piece.gold } else { answers[pause - 1] }
   (from, to) = (piece.stretch_start(pause), piece.pauses[pause])
   stretch = Stretch { from, to, start, answer: answers[pause] }
