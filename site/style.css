@@ -14,6 +14,7 @@
   --background: var(--night);
   --foreground: var(--linen);
   --card: #151c3a;
+  --sidebar: #151c3a;
   --popover: #151c3a;
   --secondary: #27325f;
   --accent: #27325f;
@@ -21,6 +22,7 @@
   --muted-foreground: #aab4d8;
   --border: #323d6b;
   --primary: var(--gold);
+  --primary-text: var(--gold);
   --primary-foreground: var(--night);
   --font-size: 1rem;
   --font-heading: "Iowan Old Style", "Palatino Linotype", Palatino, Georgia, "Liberation Serif", serif;
