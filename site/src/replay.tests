@@ -4,9 +4,9 @@ import ./player { answer, gold_thread, letters, place_of, thread_dyed }
 
 with test_tabs
 
-// A test's first piece is always the same. In it, C at the first pause is a slip at row 2.
+// In this piece, C at the first pause is a slip at row 2.
 fn reviewed() -> BrowserTab {
-  tab = open_tab("/")
+  tab = open_tab("/?piece=apprentice-93104")
   tab.set_frame_rate(20)
   tab.click("Begin")
   for letter in ["C", "E", "B"] { answer(tab, letter) }

@@ -81,3 +81,21 @@ test "a hold doesn't outlast its game" {
   wait(20s)
   expect heading(tab) == "Which bobbin is gold?"
 }
+
+test "the bobbin that's painted last is one that's lifted" {
+  tab = open_tab("/")
+  tab.click("Begin")
+  wait(1500ms)
+  top = tab.attribute(css("[data-thread]:nth-last-child(2) .bobbin"), "transform") else ""
+  expect player.numbers_in(top)[3] > 1.0
+}
+
+test "at the second pause, two bars are full and the third is empty" {
+  tab = open_tab("/?piece=apprentice-93104")
+  tab.click("Begin")
+  answer(tab, "A")
+  wait_for_pause(tab)
+  bars = [1, 2, 3].map(n => css("progress:nth-of-type({n})"))
+  expect bars.map(bar => tab.attribute(bar, "value") else "") == ["10", "13", "0"]
+  expect bars.map(bar => tab.attribute(bar, "max") else "") == ["10", "13", "15"]
+}

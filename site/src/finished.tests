@@ -1,0 +1,49 @@
+import test_tabs { BrowserTab, css, open_tab, wait }
+
+import ./player { answer, numbers_in }
+
+with test_tabs
+
+// In this piece, these answers are right, then a slip, and then still astray.
+fn reviewed() -> BrowserTab {
+  tab = open_tab("/?piece=apprentice-93104")
+  tab.set_frame_rate(20)
+  tab.click("Begin")
+  for letter in ["G", "B", "C"] { answer(tab, letter) }
+  tab
+}
+
+fn numbers(tab: BrowserTab, selector: Str, attribute: Str) -> List<F64> {
+  numbers_in(tab.attribute(css(selector), attribute) else panic("no {attribute}"))
+}
+
+test "each pause's line runs through its answer, and its loupe is on the slip or the answer" {
+  tab = reviewed()
+  for pause in 1..=3 {
+    marks = ".whole-lace [data-pause='{pause}']"
+    line = numbers(tab, ".pause-line:nth-child({pause}) path", "d")
+    expect line[1] == numbers(tab, "{marks} .answer", "cy")[0]
+
+    subject = if pause == 2 { "{marks} .blamed" } else { "{marks} .answer" }
+    box = numbers(tab, ".finding:nth-child({pause}) .loupe", "viewBox")
+    expect (box[0] + box[2] / 2.0).is_near(numbers(tab, subject, "cx")[0], 0.1)
+    expect (box[1] + box[3] / 2.0).is_near(numbers(tab, subject, "cy")[0], 0.1)
+  }
+
+  expect tab.texts(css(".pause-line.right")) == ["1"]
+}
+
+test "a thread that goes over is painted after those that go under" {
+  tab = reviewed()
+  expect tab.count(css("[data-layer=under] ~ [data-layer=over]")) > 0
+  expect tab.count(css("[data-layer=over] ~ [data-layer=under]")) == 0
+}
+
+test "the cloth slides off the lace, and the focus goes to the headline" {
+  set_time_limit(120s)
+  tab = reviewed()
+  wait(3s)
+  expect not tab.bounding_box(css(".finished .cloth"))
+    .overlaps(tab.bounding_box(css(".whole-lace")))
+  expect tab.is_focused(css(".headline"))
+}
