@@ -11,10 +11,15 @@
   --linen: #efe9da;
   --gold: #ffc233;
   --stray: #ff6f9c;
+  --font-size: 1rem;
+  --font-heading: "Iowan Old Style", "Palatino Linotype", Palatino, Georgia, "Liberation Serif", serif;
+}
+
+/* These give Stet's look and widgets the pillow's colors. */
+.dark {
   --background: var(--night);
   --foreground: var(--linen);
   --card: #151c3a;
-  --sidebar: #151c3a;
   --popover: #151c3a;
   --secondary: #27325f;
   --accent: #27325f;
@@ -24,9 +29,9 @@
   --primary: var(--gold);
   --primary-text: var(--gold);
   --primary-foreground: var(--night);
-  --font-size: 1rem;
-  --font-heading: "Iowan Old Style", "Palatino Linotype", Palatino, Georgia, "Liberation Serif", serif;
 }
+
+html, body { background: var(--night) }
 
 h2 { margin: 0; font: 400 1.8rem / 1.2 var(--font-heading) }
 h2 + p { margin: 0.2rem 0 0; color: var(--muted-foreground) }

@@ -11,7 +11,7 @@ import ./sound { SoundSwitch }
 import ./working { Working }
 
 view Page() {
-  <div class="page" on.keydown={keys.press(event)}>
+  <div class="page dark" on.keydown={keys.press(event)}>
     <BobbinPaints/>
     <header>
       <h1>"Follow the " <em>"Gold"</em> " Bobbin"</h1>
