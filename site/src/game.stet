@@ -25,11 +25,17 @@ pub type Game {
     (@phase == :asking) == (@rows_done == @piece.pauses[@answers.size])
   }
 
-pub fn Game.new(take piece: Piece) -> Game { Game { piece } }
+pub fn Game.new(take piece: Piece) -> Game {
+  claim result.rows_done == 0 and result.answers.is_empty()
+
+  Game { piece }
+}
 
 pub fn Game.is_running(self) -> Bool { @phase is :settling | :working }
 
 pub fn Game.begin(edit self) {
+  claim @rows_done == old @rows_done and @answers == old @answers
+
   if @phase == :showing { @phase = :settling }
 }
 
@@ -54,6 +60,7 @@ pub fn Game.advance(edit self, millis: Size) {
 
 pub fn Game.point_to(edit self, place: Int) {
   require 0 <= place < @piece.pattern.bobbins
+  claim @rows_done == old @rows_done
   claim if old @phase == :asking {
     @answers == old @answers + [place]
   } else {
