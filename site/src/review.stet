@@ -25,10 +25,20 @@ pub data Finding {
 pub fn Finding.is_right(self) -> Bool { @verdict is :kept | :regained }
 
 pub fn Finding.blamed(self) -> Suspect? {
+  claim if result is some(suspect) {
+    @verdict == :jumped(suspect)
+  } else {
+    @verdict is not :jumped(_)
+  }
+
   if @verdict is :jumped(suspect) { suspect } else { none }
 }
 
 pub fn review(piece: Piece, answers: [Int]) -> List<Finding> {
+  // Each answer is judged once, in order, so all that `judge` claims is true of its finding.
+  claim result.size == answers.size
+  claim every pause in 0..answers.size { result[pause] == judge(piece, answers, pause) }
+
   List.filled_by(answers.size, pause => judge(piece, answers, pause))
 }
 
@@ -36,6 +46,7 @@ fn judge(piece: Piece, answers: [Int], pause: Int) -> Finding {
   spec seen = result.stretch
   spec is_lost =
     not result.is_right() and carried(piece.pattern, seen.start, seen.from, seen.to) != seen.answer
+  claim result.pause == pause
   claim seen.to == piece.pauses[pause] and seen.answer == answers[pause]
   claim if pause == 0 { seen.from == 0 and seen.start == piece.gold }
   claim if pause > 0 {
@@ -45,6 +56,11 @@ fn judge(piece: Piece, answers: [Int], pause: Int) -> Finding {
   // Nobody is faulted for a right answer, or praised for a wrong one.
   claim result.gold == carried(piece.pattern, piece.gold, 0, seen.to)
   claim result.is_right() == (seen.answer == result.gold)
+
+  // A right answer has kept the gold if the stretch began on it, and has otherwise regained it.
+  claim result.began_on_gold == (seen.start == carried(piece.pattern, piece.gold, 0, seen.from))
+  claim (result.verdict is :kept) == (seen.answer == result.gold and result.began_on_gold)
+  claim (result.verdict is :regained) == (seen.answer == result.gold and not result.began_on_gold)
 
   // A crossing is blamed only if switching threads there leads to the player's answer.
   claim if result.verdict is :jumped(blamed) {
