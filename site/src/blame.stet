@@ -23,14 +23,31 @@ pub spec fn switch_explains(pattern: Pattern, stretch: Stretch, row: Int) -> Boo
   neighbor != watched and carried(pattern, neighbor, row, stretch.to) == stretch.answer
 }
 
+// The suspect is a crossing that explains the answer, and all that it says of it is true.
+pub spec fn is_true_suspect(pattern: Pattern, stretch: Stretch, suspect: Suspect) -> Bool {
+  if not switch_explains(pattern, stretch, suspect.row) { return false }
+  worked = pattern.rows[suspect.row]
+  left = if worked.lefts.has(suspect.place) { suspect.place } else { suspect.place - 1 }
+  on_left = if worked.lefts.has(left - 2) { 1 } else { 0 }
+  on_right = if worked.lefts.has(left + 2) { 1 } else { 0 }
+  suspect.place == carried(pattern, stretch.start, stretch.from, suspect.row)
+    and suspect.went_under == (worked.layer(suspect.place) == :under)
+    and suspect.bustle == on_left + on_right
+    and suspect.millis == worked.millis
+}
+
+// No crossing is listed twice, so counting the suspects counts the crossings.
+pub spec fn is_in_order(all: [Suspect]) -> Bool {
+  every later in 0..all.size {
+    every earlier in 0..later { all[earlier].row < all[later].row }
+  }
+}
+
 // Every crossing that would explain the answer, from first to last.
 pub fn suspects(pattern: Pattern, stretch: Stretch) -> List<Suspect> {
   require stretch.fits(pattern)
-  claim every found in result {
-    switch_explains(pattern, stretch, found.row)
-      and found.place == carried(pattern, stretch.start, stretch.from, found.row)
-  }
-
+  claim every found in result { is_true_suspect(pattern, stretch, found) }
+  claim is_in_order(result)
   claim every row in stretch.from..stretch.to {
     if switch_explains(pattern, stretch, row) {
       any found in result { found.row == row }
@@ -63,11 +80,22 @@ pub fn Suspect.risk(self) -> Int {
   hazards * 100_000 / @millis
 }
 
+// Going underneath, a bigger crowd and a quicker row each make a slip no less likely.
+pub proof fn hazards_add_to_risk(easy: Suspect, hard: Suspect) {
+  require hard.went_under or not easy.went_under
+  require hard.bustle >= easy.bustle and hard.millis <= easy.millis
+  claim hard.risk() >= easy.risk()
+}
+
 // Of suspects that are equally risky, this takes the last, since attention tires.
 pub fn likeliest(all: [Suspect]) -> Suspect? {
   claim (result is none) == all.is_empty()
   claim if result is some(chosen) {
     all.has(chosen) and every other in all { other.risk() <= chosen.risk() }
+  }
+
+  claim if is_in_order(all) and result is some(chosen) {
+    every other in all { other.row <= chosen.row or other.risk() < chosen.risk() }
   }
 
   var best = try all.first()

@@ -17,6 +17,8 @@ pub type Row { pub readonly turn: Turn, pub readonly lefts: List<Int>, pub reado
   claim every left in @lefts { left >= 0 and turn_at(left) == @turn }
 
 pub fn turn_at(left: Int) -> Turn {
+  claim if left >= 0 { (result == :twist) == (left / 2 == (left + 1) / 2) }
+
   if left % 2 == 0 { :twist } else { :cross }
 }
 
@@ -33,6 +35,12 @@ pub fn Row.moved(self, place: Int) -> Int {
 
 // Whether the bobbin that's in `place` passes over its neighbor in this row, or under it.
 pub fn Row.layer(self, place: Int) -> Layer {
+  // A cross is left over right, and a twist is right over left.
+  spec is_left = @lefts.has(place)
+  spec is_right = any left in @lefts { place == left + 1 }
+  claim (result == :over) == (if @turn == :cross { is_left } else { is_right })
+  claim (result == :under) == (if @turn == :cross { is_right } else { is_left })
+
   to = @moved(place)
   if to == place { return :resting }
   if (to > place) == (@turn == :cross) { :over } else { :under }

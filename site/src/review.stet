@@ -1,6 +1,8 @@
 // What the review says about each pause. The player isn't told how they did until the end, so after
 // a pause their eye is taken to go on from the bobbin that they chose, whether or not it was gold.
-import ./blame { Stretch, Suspect, likeliest, suspects, switch_explains }
+import ./blame {
+  Stretch, Suspect, is_in_order, is_true_suspect, likeliest, suspects, switch_explains,
+}
 import ./pattern { carried }
 import ./piece { Piece }
 
@@ -67,6 +69,11 @@ fn judge(piece: Piece, answers: [Int], pause: Int) -> Finding {
     is_lost and switch_explains(piece.pattern, seen, blamed.row)
   }
 
+  // Its place, which sets the ring and the letters, is right, and so is which thread went under.
+  claim if result.verdict is :jumped(blamed) {
+    is_true_suspect(piece.pattern, seen, blamed) and result.suspects.has(blamed)
+  }
+
   // When none does, the review says so, and it never says so otherwise.
   claim (result.verdict is :unexplained)
     == (is_lost
@@ -75,16 +82,23 @@ fn judge(piece: Piece, answers: [Int], pause: Int) -> Finding {
   // Nobody is let off as having made no slip unless they truly kept to one thread.
   claim (result.verdict is :stayed) == (not result.is_right() and not is_lost)
 
-  // No crossing that fits is left out of the running, or is riskier than the one that's blamed.
-  claim every other in result.suspects { switch_explains(piece.pattern, seen, other.row) }
+  // The suspects of a slip are just the crossings that fit, once each. No other verdict has any.
+  claim result.suspects.is_empty() == (result.verdict is not :jumped(_))
+  claim every other in result.suspects { is_true_suspect(piece.pattern, seen, other) }
+  claim is_in_order(result.suspects)
   claim every row in seen.from..seen.to {
     if is_lost and switch_explains(piece.pattern, seen, row) {
       any other in result.suspects { other.row == row }
     }
   }
 
+  // None is riskier than the one that's blamed, and a tie goes to the later one.
   claim if result.verdict is :jumped(blamed) {
     every other in result.suspects { other.risk() <= blamed.risk() }
+  }
+
+  claim if result.verdict is :jumped(blamed) {
+    every other in result.suspects { other.row <= blamed.row or other.risk() < blamed.risk() }
   }
 
   start = if pause == 0 { piece.gold } else { answers[pause - 1] }
