@@ -1,5 +1,5 @@
 // Finds the crossing at which someone's eye most likely jumped from one thread to another.
-import ./pattern { Pattern, carried }
+import ./pattern { Pattern, bobbins_trade_places, carried, carries_on, meet, never_merge }
 
 // The rows between two pauses, as the player saw them. Their eye began on the bobbin in the place
 // `start`, and they ended by pointing to the place `answer`.
@@ -21,6 +21,28 @@ pub spec fn switch_explains(pattern: Pattern, stretch: Stretch, row: Int) -> Boo
   watched = carried(pattern, stretch.start, stretch.from, row)
   neighbor = pattern.rows[row].moved(watched)
   neighbor != watched and carried(pattern, neighbor, row, stretch.to) == stretch.answer
+}
+
+// The same rule, as a player would check it on the lace. The thread that they watched and the one
+// that they chose cross at each crossing that fits, and nowhere else between the two pauses.
+pub proof fn switches_are_meetings(
+  pattern: Pattern,
+  stretch: Stretch,
+  watched: Int,
+  chosen: Int,
+  row: Int,
+) {
+  require stretch.fits(pattern) and stretch.from <= row < stretch.to
+  require 0 <= watched < pattern.bobbins and 0 <= chosen < pattern.bobbins
+  require carried(pattern, watched, 0, stretch.from) == stretch.start
+  require carried(pattern, chosen, 0, stretch.to) == stretch.answer
+  claim switch_explains(pattern, stretch, row) == meet(pattern, watched, chosen, row)
+
+  carries_on(pattern, watched, stretch.from, row)
+  carries_on(pattern, chosen, row, stretch.to)
+  never_merge(pattern, watched, chosen, 0, row)
+  neighbor = carried(pattern, watched, 0, row + 1)
+  never_merge(pattern, neighbor, carried(pattern, chosen, 0, row), row, stretch.to)
 }
 
 // The suspect is a crossing that explains the answer, and all that it says of it is true.

@@ -101,3 +101,27 @@ pub proof fn every_bobbin_keeps_one_thread(pattern: Pattern, thread: Int, other:
     every_bobbin_keeps_one_thread(pattern, thread, other, done - 1)
   }
 }
+
+// Following a thread from the top is the same as taking it up again part of the way down.
+pub proof fn carries_on(pattern: Pattern, thread: Int, from: Int, to: Int) {
+  require 0 <= thread < pattern.bobbins and 0 <= from <= to <= pattern.rows.size
+  claim carried(pattern, carried(pattern, thread, 0, from), from, to)
+    == carried(pattern, thread, 0, to)
+
+  if to > from { carries_on(pattern, thread, from, to - 1) }
+}
+
+// Bobbins that begin a stretch in different places end it in different places.
+pub proof fn never_merge(pattern: Pattern, place: Int, other: Int, from: Int, to: Int) {
+  require 0 <= place < pattern.bobbins and 0 <= from <= to <= pattern.rows.size
+  claim (carried(pattern, place, from, to) == carried(pattern, other, from, to)) == (place == other)
+
+  if to > from { never_merge(pattern, place, other, from, to - 1) }
+}
+
+// Two threads meet in a row if they trade places in it.
+pub spec fn meet(pattern: Pattern, thread: Int, other: Int, row: Int) -> Bool {
+  thread != other
+    and carried(pattern, thread, 0, row + 1) == carried(pattern, other, 0, row)
+    and carried(pattern, other, 0, row + 1) == carried(pattern, thread, 0, row)
+}
