@@ -38,8 +38,8 @@ pub proof fn switches_are_meetings(
   require carried(pattern, chosen, 0, stretch.to) == stretch.answer
   claim switch_explains(pattern, stretch, row) == meet(pattern, watched, chosen, row)
 
-  carries_on(pattern, watched, stretch.from, row)
-  carries_on(pattern, chosen, row, stretch.to)
+  carries_on(pattern, watched, 0, stretch.from, row)
+  carries_on(pattern, chosen, 0, row, stretch.to)
   never_merge(pattern, watched, chosen, 0, row)
   neighbor = carried(pattern, watched, 0, row + 1)
   never_merge(pattern, neighbor, carried(pattern, chosen, 0, row), row, stretch.to)

@@ -102,13 +102,13 @@ pub proof fn every_bobbin_keeps_one_thread(pattern: Pattern, thread: Int, other:
   }
 }
 
-// Following a thread from the top is the same as taking it up again part of the way down.
-pub proof fn carries_on(pattern: Pattern, thread: Int, from: Int, to: Int) {
-  require 0 <= thread < pattern.bobbins and 0 <= from <= to <= pattern.rows.size
-  claim carried(pattern, carried(pattern, thread, 0, from), from, to)
-    == carried(pattern, thread, 0, to)
+// Following a bobbin all the way is the same as taking it up again part of the way down.
+pub proof fn carries_on(pattern: Pattern, place: Int, from: Int, midway: Int, to: Int) {
+  require 0 <= place < pattern.bobbins and 0 <= from <= midway <= to <= pattern.rows.size
+  claim carried(pattern, carried(pattern, place, from, midway), midway, to)
+    == carried(pattern, place, from, to)
 
-  if to > from { carries_on(pattern, thread, from, to - 1) }
+  if to > midway { carries_on(pattern, place, from, midway, to - 1) }
 }
 
 // Bobbins that begin a stretch in different places end it in different places.

@@ -1,4 +1,4 @@
-import ./pattern { Pattern }
+import ./pattern { Pattern, carried, carries_on }
 
 // What one game is played on. Each pause is the number of rows that are done when it comes, and the
 // last one comes when they all are.
@@ -27,8 +27,17 @@ pub fn Piece.stretch_start(self, pause: Int) -> Int {
 pub fn Piece.gold_place(self, rows_done: Int) -> Int { @pattern.follow(@gold, 0, rows_done) }
 
 pub fn Piece.thread_at(self, rows_done: Int, place: Int) -> Int {
+  require 0 <= place < @pattern.bobbins and 0 <= rows_done <= @pattern.rows.size
+  claim 0 <= result < @pattern.bobbins and carried(@pattern, result, 0, rows_done) == place
+
   // Making a row's crossings a second time undoes them.
   var thread = place
-  for row in reverse 0..rows_done { thread = @pattern.rows[row].moved(thread) }
+  for row in reverse 0..rows_done {
+    invariant 0 <= thread < @pattern.bobbins
+
+    thread = @pattern.rows[row].moved(thread)
+    proof carries_on(@pattern, thread, row, row + 1, rows_done)
+  }
+
   thread
 }
