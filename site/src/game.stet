@@ -24,9 +24,15 @@ pub type Game {
   claim if @phase != :finished {
     (@phase == :asking) == (@rows_done == @piece.pauses[@answers.size])
   }
+  // Nothing has moved while the gold is on show.
+  claim if @phase == :showing { @rows_done == 0 and @answers.is_empty() }
+  // No time is left over to shorten a wait, and no row is drawn past its end.
+  claim @elapsed >= 0 and (@phase is :settling | :working or @elapsed == 0)
+  claim if @phase == :working { @elapsed < @piece.pattern.rows[@rows_done].millis }
 
 pub fn Game.new(take piece: Piece) -> Game {
   claim result.rows_done == 0 and result.answers.is_empty()
+  claim result.phase == :showing and identical(result.piece, piece)
 
   Game { piece }
 }
@@ -35,6 +41,8 @@ pub fn Game.is_running(self) -> Bool { @phase is :settling | :working }
 
 pub fn Game.begin(edit self) {
   claim @rows_done == old @rows_done and @answers == old @answers
+  claim identical(@piece, old @piece)
+  claim if old @phase == :showing { @phase == :settling } else { identical(self, old self) }
 
   if @phase == :showing { @phase = :settling }
 }
@@ -42,7 +50,21 @@ pub fn Game.begin(edit self) {
 pub fn Game.advance(edit self, millis: Size) {
   // However late a frame comes, no row is skipped.
   claim old @rows_done <= @rows_done <= old @rows_done + 1
-  claim @answers == old @answers
+  claim @answers == old @answers and identical(@piece, old @piece)
+
+  // The wait and each row end as soon as they've had their whole time, and never sooner.
+  spec spent = old @elapsed + millis
+  claim match old @phase {
+    :settling => @rows_done == old @rows_done
+      and @phase == (if spent >= settling_millis { :working } else { :settling })
+    :working => @phase is :working | :asking
+      and (@rows_done > old @rows_done) == (spent >= @piece.pattern.rows[old @rows_done].millis)
+    else => identical(self, old self)
+  }
+
+  claim if @is_running() {
+    @elapsed == (if @phase == old @phase and @rows_done == old @rows_done { spent } else { 0 })
+  }
 
   if not @is_running() { return }
   @elapsed += millis
@@ -60,9 +82,9 @@ pub fn Game.advance(edit self, millis: Size) {
 
 pub fn Game.point_to(edit self, place: Int) {
   require 0 <= place < @piece.pattern.bobbins
-  claim @rows_done == old @rows_done
+  claim @rows_done == old @rows_done and identical(@piece, old @piece)
   claim if old @phase == :asking {
-    @answers == old @answers + [place]
+    @answers == old @answers + [place] and @phase is :settling | :finished
   } else {
     identical(self, old self)
   }
@@ -74,6 +96,12 @@ pub fn Game.point_to(edit self, place: Int) {
 
 // The row to draw, and how much of it has been worked, from 0 to 1.
 pub fn Game.moment(self) -> (Int, F64) {
+  // Bobbins that are at rest are drawn just where the rows that are done have left them.
+  claim result.0 == min(@rows_done, @piece.pattern.rows.size - 1)
+  claim if @phase != :working {
+    result.1 == (if result.0 == @rows_done { 0.0 } else { 1.0 })
+  }
+
   rows = @piece.pattern.rows
   if @rows_done == rows.size { return (@rows_done - 1, 1.0) }
   if @phase != :working { return (@rows_done, 0.0) }
