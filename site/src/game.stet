@@ -82,6 +82,7 @@ pub fn Game.advance(edit self, millis: Size) {
 
 pub fn Game.point_to(edit self, place: Int) {
   require 0 <= place < @piece.pattern.bobbins
+  claim never panics
   claim @rows_done == old @rows_done and identical(@piece, old @piece)
   claim if old @phase == :asking {
     @answers == old @answers + [place] and @phase is :settling | :finished
@@ -96,6 +97,8 @@ pub fn Game.point_to(edit self, place: Int) {
 
 // The row to draw, and how much of it has been worked, from 0 to 1.
 pub fn Game.moment(self) -> (Int, F64) {
+  claim never panics
+
   // Bobbins that are at rest are drawn just where the rows that are done have left them.
   claim result.0 == min(@rows_done, @piece.pattern.rows.size - 1)
   claim if @phase != :working {

@@ -3,6 +3,7 @@
 import ./blame {
   Stretch, Suspect, is_in_order, is_true_suspect, likeliest, suspects, switch_explains,
 }
+import ./game { Game }
 import ./pattern { carried }
 import ./piece { Piece }
 
@@ -37,6 +38,10 @@ pub fn Finding.blamed(self) -> Suspect? {
 }
 
 pub fn review(piece: Piece, answers: [Int]) -> List<Finding> {
+  require are_answers(piece, answers)
+  claim never panics
+  claim terminates
+
   // Each answer is judged once, in order, so all that `judge` claims is true of its finding.
   claim result.size == answers.size
   claim every pause in 0..answers.size { result[pause] == judge(piece, answers, pause) }
@@ -44,7 +49,14 @@ pub fn review(piece: Piece, answers: [Int]) -> List<Finding> {
   List.filled_by(answers.size, pause => judge(piece, answers, pause))
 }
 
+fn are_answers(piece: Piece, answers: [Int]) -> Bool {
+  answers.size <= piece.pauses.size and answers.all(place => 0 <= place < piece.pattern.bobbins)
+}
+
+pub proof fn every_game_can_be_reviewed(game: Game) { claim are_answers(game.piece, game.answers) }
+
 fn judge(piece: Piece, answers: [Int], pause: Int) -> Finding {
+  require are_answers(piece, answers) and 0 <= pause < answers.size
   spec seen = result.stretch
   spec is_lost =
     not result.is_right() and carried(piece.pattern, seen.start, seen.from, seen.to) != seen.answer

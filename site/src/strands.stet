@@ -6,6 +6,8 @@ pub data Strand { key thread: Int, row: Int, from: Int, to: Int, layer: Layer }
 
 // Gives each row's strands, in the order of their threads.
 pub fn weave(pattern: Pattern) -> List<List<Strand>> {
+  claim never panics
+  claim terminates
   claim result.size == pattern.rows.size
   claim every row in 0..result.size {
     result[row].size == pattern.bobbins
