@@ -1,9 +1,40 @@
+import codec
+import sha256
 import test_tabs { css, open_tab, wait }
 
 import ./player { answer }
 
 test "a code reads back as its design" (design: Design) {
   expect design_of(code_of(design)) == design
+}
+
+// All that a player could notice about the piece that a code opens.
+fn spelled_out(code: Str) -> Text {
+  piece = (design_of(code) else panic("{code} no longer opens")).piece()
+  var text = "{piece.pattern.bobbins} bobbins, gold {piece.gold}, pauses {spaced(piece.pauses)}"
+  for row in piece.pattern.rows {
+    text.add("; {row.turn.name} {spaced(row.lefts)} in {row.millis}")
+  }
+
+  text
+}
+
+fn spaced(numbers: [Int]) -> Text { numbers.map(number => "{number}").join(" ") }
+
+// Stands for about 200 of a level's pieces, from its first to its last.
+fn fingerprint(level: Str) -> Text {
+  var text = spelled_out("{level}-99999")
+  for number in 1..99_999 by 499 { text.add(spelled_out("{level}-{number}")) }
+  codec.hex(sha256.sha256(text)[..8])
+}
+
+// These were recorded from the page as it first went out. If one changes, so have the pieces behind
+// links that people have sent, so mend the code and leave these as they are.
+test "links that were already sent still open the same pieces" {
+  expect spelled_out("lacemaker-42")
+    .starts_with("12 bobbins, gold 7, pauses 13 29 48 72; cross 1 5 9 in 500;")
+  expect ["apprentice", "lacemaker", "virtuoso"].map(fingerprint)
+    == ["911d45d932835978", "9b5b0a063106deb4", "81805f75ce77b458"]
 }
 
 test "a link opens its piece, until another is started" with test_tabs {
