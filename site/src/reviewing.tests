@@ -1,5 +1,7 @@
 import test_tabs { BrowserTab, css, open_tab, wait }
 
+import ./link { design_of }
+import ./piece { Piece }
 import ./player { gold_thread, heading, letters, numbers_in, place_of, wait_for_pause }
 import ./watching { Crossing, crossings_in, trace_lace, watch_stretch }
 
@@ -22,21 +24,31 @@ fn rows_where_met(rows: [List<Crossing>], a: Int, b: Int) -> List<Int> {
     )
 }
 
+// The piece that's named on the cloth, as in "Virtuoso’s piece no. 42".
+fn named_piece(tab: BrowserTab) -> Piece {
+  code = tab.texts(css(".cover text"))[0].replace("’s piece no. ", "-").lower_ascii()
+  (design_of(code) else panic("the cloth names no piece")).piece()
+}
+
 test "the lace has just the crossings that the bobbins made, and the gold is where it began" {
-  set_time_limit(120s)
+  set_time_limit(4m)
   tab = open_tab("/")
   tab.set_frame_rate(20)
-  tab.click(each("Apprentice", "Lacemaker"))
+  tab.click(each("Apprentice", "Lacemaker", "Virtuoso"))
+  named = named_piece(tab)
   gold = gold_thread(tab)
   tab.click("Begin")
-  var played = List<List<Crossing>>()
+  var played = List<List<Crossing>>(), pauses = List<Int>()
   for _ in 0..tab.count(css(".pause")) {
     played.append(watch_stretch(tab))
+    pauses.push(played.size)
     tab.click("Bobbin A")
   }
 
   drawn = trace_lace(tab)
   expect played.size > 30 and drawn.map(row => crossings_in(row)) == played
+  expect played.map(row => row.map(it => it.left)) == named.pattern.rows.map(row => row.lefts)
+  expect gold == named.gold and pauses == named.pauses
   expect tab.has_text(css(".headline"), "· {played.sum(row => row.size)} crossings")
   for row in drawn {
     for thread, stroke in row { expect (stroke.dye == "gold") == (thread == gold) }

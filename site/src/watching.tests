@@ -10,7 +10,8 @@ pub data Crossing { left: Int, over: Int, under: Int }
 pub fn watch_stretch(tab: BrowserTab) -> List<List<Crossing>> {
   var rows = List<List<Crossing>>(), before = bobbin_order(tab)
   while tab.count(css(".choice")) == 0 {
-    wait(100ms)
+    // The quickest row takes 150 ms, and has to be seen between its middle and its end.
+    wait(50ms)
     now = reordered(tab, before)
 
     // The bobbin that's lifted is drawn larger.
