@@ -1,0 +1,85 @@
+// A bobbin, the letter below it, its outline and its key all have to mean the same place.
+import test_tabs { BrowserTab, css, open_tab }
+
+import ./player { bobbin_order, bobbin_pose, letters, numbers_in, wait_for_pause }
+
+with test_tabs
+
+fn begun(level: Str) -> BrowserTab {
+  tab = open_tab("/?piece={level}-42")
+  tab.set_frame_rate(20)
+  tab.click("Begin")
+  tab
+}
+
+// Where the browser has laid out the middle of each match, from the left of the window.
+fn middles(tab: BrowserTab, target: Str) -> List<F64> {
+  tab.bounding_boxes(target).map(box => box.x + box.width / 2.0).sorted()
+}
+
+// Moves the pointer to this thread's bobbin, this far down from its head.
+fn point_at_bobbin(tab: BrowserTab, thread: Int, down: F64) {
+  pose = bobbin_pose(tab, thread)
+  angle = pose[2].to_radians()
+  tab.point_at(css(".pillow"), pose[0] - down * angle.sin(), pose[1] + down * angle.cos())
+}
+
+test "each painted letter is nearest to its own bobbin, from A at the left" {
+  set_time_limit(120s)
+  tab = open_tab("/?piece={each("apprentice", "lacemaker", "virtuoso")}-42")
+  beads = middles(tab, css(".bead.large"))
+  expect tab.count(css(".letter")) == beads.size
+  for place, bead in beads {
+    [painted] = middles(tab, css(".letter", text: letters[place])) else { panic("painted twice") }
+    expect beads.min_by(other => (other - painted).abs()) == bead
+  }
+}
+
+test "the pointer answers with the bobbin that it's on" {
+  set_time_limit(120s)
+  tab = begun(each("apprentice", "lacemaker", "virtuoso"))
+  wait_for_pause(tab)
+  for place, thread in bobbin_order(tab) {
+    // These are its head and its beads.
+    for down in [5.0, 212.0] {
+      point_at_bobbin(tab, thread, down)
+      expect tab.name_of(css(".choice:hover")) == "Bobbin {letters[place]}"
+    }
+  }
+
+  for pause, place in [0, tab.count(css(".bobbin")) - 2] {
+    wait_for_pause(tab)
+    thread = bobbin_order(tab)[place]
+    point_at_bobbin(tab, thread, 45.0)
+    tab.pointer_down()
+    tab.pointer_up()
+    expect tab.texts(css(".pause"))[pause] == letters[place]
+    outline = tab.attribute(css(".chosen"), "transform") else ""
+    expect numbers_in(outline) == bobbin_pose(tab, thread)
+  }
+}
+
+test "all sixteen letters answer as themselves, by key or by click" {
+  set_time_limit(120s)
+  tab = begun("virtuoso")
+  first = 4 * each(0..4)
+  is_typed = each(true, false)
+  for name in letters[first..first + 4] {
+    wait_for_pause(tab)
+    if is_typed { tab.press(name.lower_ascii()) } else { tab.click("Bobbin {name}") }
+  }
+
+  expect tab.texts(css(".pause"))[..4] == letters[first..first + 4]
+}
+
+test "a letter that's still held down doesn't answer the next pause" {
+  tab = begun("apprentice")
+  wait_for_pause(tab)
+  tab.key_down("c")
+  wait_for_pause(tab)
+  tab.key_repeat("c")
+  expect tab.texts(css(".pause")) == ["C", "?", "?"]
+  tab.key_up("c")
+  tab.press("c")
+  expect tab.texts(css(".pause")) == ["C", "C", "?"]
+}
