@@ -1,6 +1,9 @@
-import test_tabs { css, open_tab, wait }
+import test_tabs { BrowserTab, css, open_tab, wait }
 
-import ./player { answer, bobbin_order, gold_thread, heading, letters, place_of, wait_for_pause }
+import ./design { Design }
+import ./player {
+  answer, bobbin_order, bobbin_pose, gold_thread, heading, letters, place_of, wait_for_pause,
+}
 
 with test_tabs
 
@@ -12,6 +15,98 @@ test "one bobbin is shown as gold, and all turn plain when the game begins" {
   tab.click("Begin")
   expect heading(tab) == "Keep your eye on {named}."
   always(() => tab.count(css("[data-dye=gold]")) == 0, () => wait_for_pause(tab))
+}
+
+// Holds the bobbins in each way that there is, and carries on. At a pause there's nothing to hold.
+fn interrupt(tab: BrowserTab) {
+  is_asking = tab.count(css(".choice")) > 0
+  for way in ["button", "key", "leaving", "help"] {
+    if way == "button" and not tab.is_visible("Hold") { continue }
+    match way {
+      "button" => tab.click("Hold")
+      "key" => tab.press("escape")
+      "leaving" => {
+        tab.hide()
+        tab.show()
+      }
+      else => {
+        tab.click("How to play")
+        tab.click("Got it")
+      }
+    }
+
+    wait(1s)
+    expect (heading(tab) == "The bobbins are held.") != is_asking
+    if not is_asking { tab.click("Carry on") }
+  }
+}
+
+test "no thread is colored from Begin to the last answer, however the game is interrupted" {
+  set_time_limit(120s)
+  tab = open_tab("/?piece={each("apprentice", "virtuoso")}-42")
+  tab.set_frame_rate(20)
+  colored = css("[data-dye]:not([data-dye=plain])")
+  expect tab.count(colored) > 0
+  tab.click("Begin")
+  always(
+    () => tab.count(colored) == 0,
+    () => {
+      for pause in 0..tab.count(css(".pause")) {
+        if pause > 0 { tab.click("Bobbin E") }
+        expect heading(tab).starts_with("Keep your eye on")
+        interrupt(tab)
+        wait(2s)
+        expect heading(tab) == "Cross, twist, cross…"
+        interrupt(tab)
+        wait_for_pause(tab)
+        interrupt(tab)
+      }
+    },
+  )
+}
+
+// `words` leaves out the piece's name.
+data Look { words: Text, elements: Int, poses: List<List<F64>> }
+
+fn look_at(tab: BrowserTab) -> Look {
+  words = tab.texts(css("main"))[0].replace(tab.texts(css(".cover text"))[0], "")
+  poses = bobbin_order(tab).map(thread => bobbin_pose(tab, thread))
+  Look { words, elements: tab.count(css("main *")), poses }
+}
+
+test "two pieces that differ only in their gold look alike, and a right answer like a wrong one" {
+  set_time_limit(120s)
+  pieces = [96, 100].map(number => Design { level: :apprentice, number }.piece())
+  expect pieces[0].pattern == pieces[1].pattern and pieces[0].gold != pieces[1].gold
+
+  var games = List<List<Look>>()
+  for number in [96, 100] {
+    tab = open_tab("/?piece=apprentice-{number}")
+    tab.set_frame_rate(20)
+    tab.click("Begin")
+
+    // Until the bobbins first move, the prompt still names the gold one.
+    wait(2s)
+    var seen = List<Look>()
+    for letter in ["F", "A", "B"] {
+      tab.click("Hold")
+      seen.push(look_at(tab))
+      tab.click("Carry on")
+      wait_for_pause(tab)
+      seen.push(look_at(tab))
+      tab.click("Bobbin {letter}")
+      if letter == "B" { break }
+      seen.push(look_at(tab))
+      wait(2s)
+      seen.push(look_at(tab))
+    }
+
+    expect tab.texts(css(".pause-line.right")) == [if number == 96 { "1" } else { "2" }]
+    games.push(seen)
+    tab.close()
+  }
+
+  expect games[0] == games[1]
 }
 
 test "the bobbins wait at a pause, and take one answer" {
