@@ -1,7 +1,8 @@
-// A bobbin, the letter below it, its outline and its key all have to mean the same place.
+// A bobbin, the letter below it, its outline, its key and its thread all have to agree.
 import test_tabs { BrowserTab, css, open_tab }
 
-import ./player { bobbin_order, bobbin_pose, letters, numbers_in, wait_for_pause }
+import ./player { answer, bobbin_order, bobbin_pose, letters, numbers_in, wait_for_pause }
+import ./watching { Stroke, strokes, trace_lace }
 
 with test_tabs
 
@@ -82,4 +83,29 @@ test "a letter that's still held down doesn't answer the next pause" {
   tab.key_up("c")
   tab.press("c")
   expect tab.texts(css(".pause")) == ["C", "C", "?"]
+}
+
+fn undyed(curves: [Stroke]) -> List<Stroke> {
+  curves.map(it => Stroke { ..it, dye: "plain" }).sorted_by(it => it.top)
+}
+
+// Where the thread that runs to this bobbin's head leaves the lace, in the lace's own units.
+fn leash_top(tab: BrowserTab, thread: Int) -> F64 {
+  leash = numbers_in(tab.attribute(css("[data-thread='{thread}'] .leash"), "d") else "")
+  expect leash[2..] == bobbin_pose(tab, thread)[..2]
+  scale = numbers_in(tab.attribute(css(".pillow > g:first-child"), "transform") else "")[2]
+  leash[0] / scale
+}
+
+test "at a pause, the bobbins hang by their own threads from the lace that's later uncovered" {
+  tab = begun("apprentice")
+  wait_for_pause(tab)
+  newest = strokes(tab, ".pillow .threads:nth-child(2)")
+  tops = List.filled_by(8, thread => leash_top(tab, thread))
+  for _ in 0..3 { answer(tab, "A") }
+
+  // This piece first pauses after ten rows, of which nine are in view.
+  finished = trace_lace(tab)
+  expect undyed(newest) == undyed(finished[1..10].flat_map(row => row))
+  for thread, top in tops { expect top.is_near(finished[9][thread].bottom.0, 0.1) }
 }

@@ -1,6 +1,7 @@
 import test_tabs { BrowserTab, css, open_tab, wait }
 
-import ./player { answer, gold_thread, letters, place_of, thread_dyed }
+import ./player { answer, bobbin_order, bobbin_pose, gold_thread, letters, place_of, thread_dyed }
+import ./watching { crossings_in, swaps, trace_lace }
 
 with test_tabs
 
@@ -40,4 +41,19 @@ test "the slider stops a replay at any moment, and one that's opened again start
   tab.click("Watch it again, up to pause 2")
   expect shown(tab)[0].starts_with("Row 11:") and tab.is_visible("Stop")
   expect tab.value("Moment") == "100"
+}
+
+test "a replay of the last stretch makes just the lace's crossings, with the same thread gold" {
+  set_time_limit(120s)
+  tab = reviewed()
+  drawn = trace_lace(tab)
+  tab.click("Watch it again, up to pause 3")
+  expect tab.attribute("Moment", "min") == "230" and tab.attribute("Moment", "max") == "380"
+  for row in 23..38 {
+    tab.type("Moment", "{row * 10 + 2}")
+    before = bobbin_order(tab)
+    tab.type("Moment", "{row * 10 + 7}")
+    seen = swaps(before, bobbin_order(tab), thread => bobbin_pose(tab, thread)[3] > 1.0)
+    expect seen == crossings_in(drawn[row]) and drawn[row][gold_thread(tab)].dye == "gold"
+  }
 }

@@ -25,7 +25,7 @@ pub fn watch_stretch(tab: BrowserTab) -> List<List<Crossing>> {
   rows
 }
 
-fn swaps(before: [Int], after: [Int], is_over: fn(Int) -> Bool) -> List<Crossing> {
+pub fn swaps(before: [Int], after: [Int], is_over: fn(Int) -> Bool) -> List<Crossing> {
   var found = List<Crossing>()
   for left in 0..before.size - 1 {
     (a, b) = (before[left], before[left + 1])
@@ -46,11 +46,11 @@ fn swaps(before: [Int], after: [Int], is_over: fn(Int) -> Bool) -> List<Crossing
 // One curve of the drawn lace.
 pub data Stroke { top: (F64, F64), bottom: (F64, F64), layer: Text, dye: Text }
 
-fn strokes(tab: BrowserTab) -> List<Stroke> {
+pub fn strokes(tab: BrowserTab, within: Str) -> List<Stroke> {
   var found = List<Stroke>()
   for layer in ["resting", "under", "over"] {
     for dye in ["plain", "strayed", "gold"] {
-      target = css(".whole-lace [data-layer={layer}][data-dye={dye}]")
+      target = css("{within} [data-layer={layer}][data-dye={dye}]")
       if tab.count(target) == 0 { continue }
       numbers = numbers_in(tab.attribute(target, "d") else panic("no outline"))
       for n in numbers.chunks(8) {
@@ -64,7 +64,7 @@ fn strokes(tab: BrowserTab) -> List<Stroke> {
 
 // Joins the curves end to end, from the top. Gives each row's curves in the order of their threads.
 pub fn trace_lace(tab: BrowserTab) -> List<List<Stroke>> {
-  all = strokes(tab)
+  all = strokes(tab, ".whole-lace")
   var rows = List<List<Stroke>>(), row = all.filter(it => it.top.1 == 0.0).sorted_by(it => it.top.0)
   while not row.is_empty() {
     rows.push(row)
