@@ -1,6 +1,7 @@
 import test_tabs { BrowserTab, css, open_tab, wait }
 
 import ./player { answer, numbers_in }
+import ./watching { strokes, trace_lace }
 
 with test_tabs
 
@@ -46,4 +47,41 @@ test "the cloth slides off the lace, and the focus goes to the headline" {
   expect not tab.bounding_box(css(".finished .cloth"))
     .overlaps(tab.bounding_box(css(".whole-lace")))
   expect tab.is_focused(css(".headline"))
+}
+
+test "none of the lace is cut off, on a wide window or a phone" {
+  set_time_limit(120s)
+  tab = reviewed()
+  for width in [1280, 375] {
+    tab.resize(width, 800)
+    frame = tab.bounding_box(css(".whole-lace"))
+    drawn = tab.bounding_box(css(".whole-lace .threads"))
+    expect frame.x <= drawn.x and drawn.x + drawn.width <= frame.x + frame.width
+    expect frame.y <= drawn.y and drawn.y + drawn.height <= frame.y + frame.height
+    expect (drawn.width > drawn.height) == (width == 1280)
+  }
+}
+
+test "each loose end goes on from its thread, in that thread's color" {
+  tab = reviewed()
+  drawn = trace_lace(tab)
+  ends = drawn[0].map(it => (it.top, it.dye)) + drawn[drawn.size - 1].map(it => (it.bottom, it.dye))
+  expect tab.count(css(".whole-lace .fringe")) == ends.size
+  for i, end in ends {
+    start = numbers(tab, ".whole-lace .fringe[data-dye={end.1}]:nth-of-type({i + 1})", "d")
+    expect (start[0], start[1]) == end.0
+  }
+}
+
+test "each loupe shows just what the lace has there" {
+  tab = reviewed()
+  whole = strokes(tab, ".whole-lace")
+  for pause in 1..=3 {
+    loupe = ".finding:nth-child({pause}) .loupe"
+    box = numbers(tab, loupe, "viewBox")
+    shown = strokes(tab, loupe)
+    in_view = whole.filter(it => it.bottom.1 > box[1] and it.top.1 < box[1] + box[3])
+    expect in_view.size > 0 and in_view.all(it => shown.has(it))
+    expect shown.all(it => whole.has(it))
+  }
 }
