@@ -166,6 +166,30 @@ test "the bobbins keep still while they're held" {
   wait_for_pause(tab)
 }
 
+test "after a hold, the bobbins wait a moment just where they were" {
+  tab = open_tab("/?piece=apprentice-42")
+  tab.click("Begin")
+  wait(1500ms)
+  tab.press("escape")
+  held = look_at(tab).poses
+  wait(5s)
+  tab.press("escape")
+  wait(600ms)
+  expect look_at(tab).poses == held
+  wait(300ms)
+  expect look_at(tab).poses != held
+}
+
+test "a stalled page loses no crossing between two frames" {
+  tab = open_tab("/?piece=apprentice-42")
+  tab.click("Begin")
+  wait(1300ms)
+  before = look_at(tab).poses
+  tab.set_frame_rate(1)
+  wait(2s)
+  expect look_at(tab).poses != before and bobbin_order(tab) == [0, 1, 2, 3, 4, 5, 6, 7]
+}
+
 test "a hold doesn't outlast its game" {
   tab = open_tab("/")
   tab.click("Begin")
