@@ -1,5 +1,5 @@
 // Finds the crossing at which someone's eye most likely jumped from one thread to another.
-import ./pattern { Pattern, bobbins_trade_places, carried, carries_on, meet, never_merge }
+import ./pattern { Pattern, carried, carries_on, meet, never_merge }
 
 // The rows between two pauses, as the player saw them. Their eye began on the bobbin in the place
 // `start`, and they ended by pointing to the place `answer`.
@@ -38,9 +38,12 @@ pub proof fn switches_are_meetings(
   require carried(pattern, chosen, 0, stretch.to) == stretch.answer
   claim switch_explains(pattern, stretch, row) == meet(pattern, watched, chosen, row)
 
+  // The watched bobbin carries the watched thread as far as this row.
   carries_on(pattern, watched, 0, stretch.from, row)
-  carries_on(pattern, chosen, 0, row, stretch.to)
   never_merge(pattern, watched, chosen, 0, row)
+
+  // From here, the chosen thread leads to the answer, and no other does.
+  carries_on(pattern, chosen, 0, row, stretch.to)
   neighbor = carried(pattern, watched, 0, row + 1)
   never_merge(pattern, neighbor, carried(pattern, chosen, 0, row), row, stretch.to)
 }

@@ -62,7 +62,7 @@ pub fn Game.advance(edit self, millis: Size) {
     else => identical(self, old self)
   }
 
-  claim if @is_running() {
+  claim if @phase is :settling | :working {
     @elapsed == (if @phase == old @phase and @rows_done == old @rows_done { spent } else { 0 })
   }
 

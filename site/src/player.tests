@@ -1,7 +1,9 @@
 // Plays the page as a person would, knowing only what it shows.
 import test_tabs { BrowserTab, css, wait }
 
-pub const letters: List<Text> = ["A", "B", "C", "D", "E", "F", "G", "H", "I", "J", "K", "L", "M", "N", "O", "P"]
+pub const letters: List<Text> = [
+  "A", "B", "C", "D", "E", "F", "G", "H", "I", "J", "K", "L", "M", "N", "O", "P",
+]
 
 pub fn heading(tab: BrowserTab) -> Text { tab.texts(css("main h2"))[0] }
 
