@@ -25,32 +25,70 @@ to the same wrong thread, the review says that there was no new slip.
 
 ## The rules that it keeps
 
-Each proof covers the calls that return. That nothing panics is only tested.
+The proofs are about values, and stop where a view takes over. What the page passes to the proved
+functions, and all that it draws from their answers, is only tested.
 
 **Every bobbin keeps one thread.**
-- Proved, in `pattern.stet`: a bobbin moves only by trading places with a neighbor, with just one of
-  the two on top. After any number of rows, no thread has left the pillow, and no two share a place.
+- Proved, in `pattern.stet`: a bobbin moves only by trading places with a neighbor. The left one is
+  on top in a cross, and the right one in a twist. After any number of rows, no thread has left the
+  pillow, and no two share a place.
 
 **The drawn lace records exactly the crossings that were played, in order.**
 - Proved, in `strands.stet`: the list from which the lace and the bobbins are drawn has each thread
   once in each row, doing just what the pattern says.
-- Proved, in `game.stet`: a game skips no row, passes no pause without an answer, and ends only when
-  every row has been worked.
+- Proved, in `game.stet`: a game keeps its piece, skips no row, and ends each row as soon as it has
+  had its time. It passes no pause without an answer, and ends only when every row has been worked.
+  Counting that time from the browser's frames is only tested.
 - The drawing itself is only tested. On generated pieces, the curves cross at the pattern's crossings
-  and nowhere else. A page test watches the bobbins through whole games, traces the finished SVG, and
-  compares the two.
+  and nowhere else. At each level, a page test watches the bobbins through a whole game, traces the
+  finished SVG, and compares the two. On an Apprentice's piece, the rows on the pillow, the loupes
+  and a replay are compared with that SVG too.
+
+**Once the game has begun, nothing gives the gold away.**
+- Proved, in `game.stet`: nothing moves during the opening, when the gold is shown, and a game never
+  goes back to that.
+- That the page then hides the gold is only tested. No thread is colored until the last answer,
+  however the game is held, and two pieces that differ only in their gold have the same words and
+  poses once the bobbins move.
+
+**Your answer is the bobbin that you point to.**
+- Proved, in `game.stet`: a pause records the place that it's given, and no answer changes later.
+- That a bobbin, its painted letter, its outline and its key all mean that place is only tested. The
+  letters and the pointer are tried in Chromium, on every bobbin of every level.
+
+**The lace is uncovered with its true gold path.**
+- Proved, in `dye.stet`: whatever you answered, all of the gold thread is dyed gold, and no other is.
+  Pink goes only on a thread that you watched, up to the slip, or that you chose, from the slip on.
+  Where you kept to a wrong thread, it runs for the whole stretch. That the pink before a slip is
+  never left out is only tested.
 
 **A crossing is blamed only if switching threads there leads to your answer. When none does, the
 review says so.**
-- Proved, in `review.stet` and `blame.stet`, of each pause's verdict: both of those hold, it never
-  says that no crossing fits when one does, and a right answer is never faulted.
-- Proved: the blamed crossing has the highest score of those that fit. The score is a rule of thumb,
-  and is only tested. It favors a crossing where the watched bobbin went underneath, beside other
-  crossings, at speed. A tie goes to the later one.
-- Turning verdicts into words, rings and colored threads is only tested.
+- Proved, in `review.stet` and `blame.stet`: the review has a verdict for each answer, in order. Both
+  of those rules hold of each, it never says that no crossing fits when one does, and a right answer
+  is never faulted. It's "on the gold" if the stretch began there, and otherwise "back on the gold".
+- Proved: the crossings that fit are just those where the watched thread and the chosen one meet. A
+  slip lists each of them once, with its true row and place, and which thread went under.
+- Proved: the blamed crossing has the highest score of those that fit, and a tie goes to the later
+  one. The score is a rule of thumb, which favors a crossing where the watched bobbin went
+  underneath, beside other crossings, at speed. It's proved that none of those lowers it, and only
+  tested that each raises it.
+- Turning verdicts into words, rings and pins is only tested. `auditing.tests` works out every card,
+  ring, pin and color from the drawn lace, for four games that take in every level and verdict.
 
-The pattern maker, the replay, holding, the keys, links and the phone layout are only tested. For
-sound, just the switch is tested.
+**A link always opens the same piece.**
+- This is only tested. `link.tests` has fingerprints of about 200 pieces of each level, so a change
+  to the pattern maker, the levels or Stet's random numbers fails there.
+
+It's proved that weaving a pattern and reviewing a game's answers always end, and that neither they
+nor answering with a place on the pillow can panic. Elsewhere a proof covers the calls that return,
+and that nothing panics is only tested. That a new piece has its gold on the pillow and its pauses in
+order is checked at run time.
+
+The pattern maker, the replay, holding, the keys and the phone layout are only tested. For sound,
+just the switch is tested. Nothing checks the help's diagrams, or holding when the window loses the
+focus but stays in view. The tests know a thread's color by its label, so nothing checks the colors
+in the style sheets, or that the gold's fade (0.8 s) ends before the bobbins move (1.2 s).
 
 ## Smaller rules
 
