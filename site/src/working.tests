@@ -180,6 +180,17 @@ test "after a hold, the bobbins wait a moment just where they were" {
   expect look_at(tab).poses != held
 }
 
+test "a hold just before the bobbins start leaves time to find the gold one again" {
+  tab = open_tab("/?piece=apprentice-42")
+  tab.click("Begin")
+  wait(1150ms)
+  tab.press("escape")
+  wait(5s)
+  tab.click("Carry on")
+  wait(600ms)
+  expect heading(tab) == "Keep your eye on E."
+}
+
 test "a stalled page loses no crossing between two frames" {
   tab = open_tab("/?piece=apprentice-42")
   tab.click("Begin")
