@@ -191,6 +191,22 @@ test "a hold just before the bobbins start leaves time to find the gold one agai
   expect heading(tab) == "Keep your eye on E."
 }
 
+test "whenever they're held, the bobbins wait a moment after Carry on, and then move" {
+  set_time_limit(120s)
+  tab = open_tab("/?piece=apprentice-42")
+  tab.set_frame_rate(20)
+  tab.click("Begin")
+  if each(false, true) { answer(tab, "A") }
+  wait(200ms * each(0..10))
+  tab.press("escape")
+  held = look_at(tab).poses
+  tab.click("Carry on")
+  wait(650ms)
+  expect look_at(tab).poses == held
+  wait(1s)
+  expect look_at(tab).poses != held
+}
+
 test "a stalled page loses no crossing between two frames" {
   tab = open_tab("/?piece=apprentice-42")
   tab.click("Begin")
