@@ -39,6 +39,10 @@ pub fn Game.new(take piece: Piece) -> Game {
 
 pub fn Game.is_running(self) -> Bool { @phase is :settling | :working }
 
+pub fn Game.millis_left_to_settle(self) -> Int {
+  if @phase == :settling { settling_millis - @elapsed } else { 0 }
+}
+
 pub fn Game.begin(edit self) {
   claim @rows_done == old @rows_done and @answers == old @answers
   claim identical(@piece, old @piece)

@@ -10,6 +10,9 @@ import ./link { code_of, design_of }
 // After a stall, the bobbins go on from about where they were last seen.
 const longest_frame_millis = 50
 
+// After a hold, the player needs at least this long to find their bobbin again.
+const finding_millis = 700
+
 pub var design = design_of(router.query("piece") else "") else fresh_design(:apprentice)
 pub live piece = @design.piece()
 pub live lace = Lace(@piece.pattern)
@@ -39,8 +42,7 @@ pub fn point_to(place: Int) { @game.point_to(place) }
 task work {
   run while @game.is_running() and not @is_held
 
-  // After a hold, the player needs a moment to find their bobbin again.
-  if @game.phase == :working { await sleep(700ms) }
+  if @game.millis_left_to_settle() < finding_millis { await sleep(1ms * finding_millis) }
   var last_frame = await Window.next_frame()
   loop {
     now = await Window.next_frame()

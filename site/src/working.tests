@@ -191,6 +191,10 @@ test "a hold just before the bobbins start leaves time to find the gold one agai
   expect heading(tab) == "Keep your eye on E."
 }
 
+fn poses_by_thread(tab: BrowserTab) -> List<List<F64>> {
+  List.filled_by(tab.count(css(".bobbin")), thread => bobbin_pose(tab, thread))
+}
+
 test "whenever they're held, the bobbins wait a moment after Carry on, and then move" {
   set_time_limit(120s)
   tab = open_tab("/?piece=apprentice-42")
@@ -199,12 +203,12 @@ test "whenever they're held, the bobbins wait a moment after Carry on, and then 
   if each(false, true) { answer(tab, "A") }
   wait(200ms * each(0..10))
   tab.press("escape")
-  held = look_at(tab).poses
+  held = poses_by_thread(tab)
   tab.click("Carry on")
   wait(650ms)
-  expect look_at(tab).poses == held
+  expect poses_by_thread(tab) == held
   wait(1s)
-  expect look_at(tab).poses != held
+  expect poses_by_thread(tab) != held
 }
 
 test "a stalled page loses no crossing between two frames" {
