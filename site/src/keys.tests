@@ -1,6 +1,6 @@
-import test_tabs { open_tab, wait }
+import test_tabs { css, open_tab, role, wait }
 
-import ./player { heading }
+import ./player { heading, wait_for_pause }
 
 with test_tabs
 
@@ -11,4 +11,28 @@ test "Escape holds the bobbins while the pointer rests on the sound switch" {
   wait(2s)
   tab.press("escape")
   expect heading(tab) == "The bobbins are held."
+}
+
+test "one Escape holds and the next carries on, wherever the pointer or the focus rests" {
+  set_time_limit(120s)
+  tab = open_tab("/?piece=apprentice-42")
+  tab.set_frame_rate(20)
+  tab.click("Begin")
+  wait(1500ms)
+  buttons = ["Apprentice", "Lacemaker", "Virtuoso", "Sound", "How to play", "Hold"]
+  expect tab.count(css("button")) == buttons.size
+  is_pointer = each(true, false)
+  for button in buttons {
+    if is_pointer { tab.hover(button) } else { tab.focus(button) }
+    for expected in ["The bobbins are held.", "Cross, twist, cross…"] {
+      wait(500ms)
+      tab.press("escape")
+      expect heading(tab) == expected
+    }
+  }
+
+  wait_for_pause(tab)
+  tab.hover("Virtuoso")
+  wait(500ms)
+  expect tab.texts(role(:tooltip)) == ["16 bobbins, 5 pauses"]
 }
