@@ -23,7 +23,8 @@ view Page() {
       if play.game.phase == :finished { <Reviewing/> } else { <Working/> }
     </main>
     <toasts.ToastList/>
-    <tooltips.Tooltips/>
+    // A tooltip would take the Escape that's meant to hold the bobbins.
+    if not play.game.is_running() { <tooltips.Tooltips/> }
   </div>
 }
 
