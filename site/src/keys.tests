@@ -36,3 +36,12 @@ test "one Escape holds and the next carries on, wherever the pointer or the focu
   wait(500ms)
   expect tab.texts(role(:tooltip)) == ["16 bobbins, 5 pauses"]
 }
+
+test "a bobbin's letter can be typed as the capital that's painted under it" {
+  tab = open_tab("/?piece=apprentice-42")
+  tab.set_frame_rate(20)
+  tab.click("Begin")
+  wait_for_pause(tab)
+  tab.press("shift+c")
+  expect tab.texts(css(".pause")) == ["C", "?", "?"]
+}
