@@ -60,14 +60,18 @@ test "the pointer answers with the bobbin that it's on" {
   }
 }
 
-test "all sixteen letters answer as themselves, by key or by click" {
+test "all sixteen letters answer as themselves, in either case or by click" {
   set_time_limit(120s)
   tab = begun("virtuoso")
   first = 4 * each(0..4)
-  is_typed = each(true, false)
+  way = each("small", "capital", "click")
   for name in letters[first..first + 4] {
     wait_for_pause(tab)
-    if is_typed { tab.press(name.lower_ascii()) } else { tab.click("Bobbin {name}") }
+    match way {
+      "small" => tab.press(name.lower_ascii())
+      "capital" => tab.press("shift+{name.lower_ascii()}")
+      else => tab.click("Bobbin {name}")
+    }
   }
 
   expect tab.texts(css(".pause"))[..4] == letters[first..first + 4]
