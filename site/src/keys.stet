@@ -28,8 +28,15 @@ fn commands() -> List<Command<Key>> {
   }
 
   if play.game.phase != :asking { return [] }
-  List.filled_by(play.lace.bobbins, place => {
-    name = letter(place)
-    Command { id: Key.point_to(place), label: "Bobbin {name}", keys: name.lower_ascii() }
+  List.filled_by(play.lace.bobbins, place => place).flat_map(ways_to_type)
+}
+
+// The letters are painted as capitals, so people type them with Shift and without.
+fn ways_to_type(place: Int) -> List<Command<Key>> {
+  name = letter(place)
+  [name.lower_ascii(), "shift+{name.lower_ascii()}"].map(keys => Command {
+    id: Key.point_to(place),
+    label: "Bobbin {name}",
+    keys,
   })
 }
