@@ -1,4 +1,4 @@
-import test_tabs { css, open_tab, wait }
+import test_tabs { BrowserTab, css, open_blank_tab, open_tab, wait }
 
 import ./player { wait_for_pause }
 
@@ -21,6 +21,26 @@ test "a whole game fits a phone, and can be played by touch" {
   expect tab.is_visible(css(".whole-lace")) and not tab.overflows_horizontally(css("html"))
   tab.tap("Watch it again, up to pause 1")
   expect not tab.overflows_horizontally(css("dialog"))
+}
+
+// If the window is short, the page opens scrolled down to Begin.
+fn open_window(width: Int, height: Int) -> BrowserTab {
+  tab = open_blank_tab()
+  tab.resize(width, height)
+  tab.visit("/?piece=apprentice-42")
+  tab
+}
+
+test "on a small phone, the pillow stays where it is when the game begins" {
+  tab = open_window(375, 550)
+  shown = tab.bounding_box(css(".pillow"))
+  tab.press("enter")
+  wait(500ms)
+  expect tab.bounding_box(css(".pillow")) == shown
+}
+
+test "on a phone that's on its side, the gold thread shows along with Begin" {
+  expect open_window(640, 290).bounding_box(css("[data-dye=gold] .winding")).y >= 0.0
 }
 
 test "random use doesn't break the page" {
