@@ -1,6 +1,6 @@
 import test_tabs { BrowserTab, css, open_blank_tab, open_tab, wait }
 
-import ./player { wait_for_pause }
+import ./player { heading, wait_for_pause }
 
 with test_tabs
 
@@ -41,6 +41,27 @@ test "on a small phone, the pillow stays where it is when the game begins" {
 
 test "on a phone that's on its side, the gold thread shows along with Begin" {
   expect open_window(640, 290).bounding_box(css("[data-dye=gold] .winding")).y >= 0.0
+}
+
+test "in any window, the bobbins stay in view and the pillow keeps still, whatever the prompt says" {
+  set_time_limit(120s)
+  (width, height) =
+    each((320, 480), (360, 560), (540, 400), (568, 300), (667, 300), (1280, 400), (1280, 720))
+  tab = open_window(width, height)
+  tab.set_frame_rate(20)
+  shown = tab.bounding_box(css(".pillow"))
+  var prompts = Set<Text>()
+  for (key, time) in [("enter", 500ms), ("a", 1s), ("escape", 1s), ("escape", 12s), ("a", 500ms)] {
+    tab.press(key)
+    wait(time)
+    prompts.add(heading(tab))
+    expect tab.bounding_box(css(".pillow")) == shown
+    for box in tab.bounding_boxes(css(".winding, .letter, .prompt > *")) {
+      expect 0.0 <= box.y and box.y + box.height <= F64(height)
+    }
+  }
+
+  expect prompts.size == 5
 }
 
 test "random use doesn't break the page" {
