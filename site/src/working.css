@@ -39,10 +39,13 @@ progress { flex: 1; min-width: 0; height: 3px; background: var(--border) }
 
 .answered { background: var(--linen); color: var(--night); font-weight: 700 }
 
-.prompt { justify-content: space-between; gap: 1rem }
-.prompt button { min-width: 8rem; min-height: 3rem; font-size: 1.1rem }
+/* Its height is fixed, or a page that's scrolled down to it would jump whenever it changed. */
+.prompt { justify-content: space-between; gap: 1rem; height: 4.25rem }
+.prompt button { min-width: 8rem; min-height: 3rem; font-size: 1.1rem; scroll-margin: 1.5rem }
 
-@media (max-width: 40rem) {
-  .stage { height: auto; margin-inline: -1rem }
-  .prompt { flex-direction: column; text-align: center }
+@media (max-width: 40rem) { .stage { height: auto; margin-inline: -1rem } }
+
+/* A phone that's on its side is wider than this, and has no room for a taller prompt. */
+@media (max-width: 35rem) {
+  .prompt { flex-direction: column; justify-content: start; height: 10.75rem; text-align: center }
 }
