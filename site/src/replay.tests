@@ -57,3 +57,14 @@ test "a replay of the last stretch makes just the lace's crossings, with the sam
     expect seen == crossings_in(drawn[row]) and drawn[row][gold_thread(tab)].dye == "gold"
   }
 }
+
+// In this piece, A is wrong. The thread that ends at G then crosses the gold, but never A's.
+test "a replay doesn't deny a switch that the gold thread offers" {
+  tab = open_tab("/?piece=apprentice-42")
+  tab.set_frame_rate(20)
+  tab.click("Begin")
+  for letter in ["A", "G", "A"] { answer(tab, letter) }
+  wait(1s)
+  tab.click("Watch it again, up to pause 2")
+  expect shown(tab)[1] == "No single switch leads from your answer at pause 1 to this one."
+}
