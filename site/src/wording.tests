@@ -1,3 +1,5 @@
+import ./blame { Stretch, suspects }
+import ./design { Design }
 import ./review { review }
 import ./samples { two_stitches }
 
@@ -35,4 +37,23 @@ test "the headline tells of the first loss" {
   expect headline(review(two_stitches(), [3, 1])) == "You found the gold at every pause."
   expect headline(review(two_stitches(), [0, 0])) == "You likely lost the gold at row 1."
   expect headline(review(two_stitches(), [3, 0])) == "You lost the gold before pause 2."
+}
+
+test "a replay says flatly that no switch fits only if none from the gold does" (
+  design: Design,
+  first: u8,
+) {
+  piece = design.piece()
+  for second in 0..piece.pattern.bobbins {
+    for finding in review(piece, [Int(first) % piece.pattern.bobbins, second]) {
+      if finding.verdict is not :unexplained { continue }
+      from_gold = Stretch { ..finding.stretch, start: piece.gold_place(finding.stretch.from) }
+      caption = commentary(finding, finding.stretch.from)
+      if caption == "No single switch leads to your answer." {
+        expect suspects(piece.pattern, from_gold).is_empty()
+      } else {
+        expect from_gold != finding.stretch and caption.contains("answer at pause 1")
+      }
+    }
+  }
 }
