@@ -68,6 +68,7 @@ pub fn commentary(finding: Finding, row: Int) -> Text {
     :jumped(suspect) if row < suspect.row => "Watch for the slip at row {suspect.row + 1}."
     :jumped(suspect) if row == suspect.row => "Here your eye most likely jumped to the neighbor."
     :jumped(_) => "From there, the pink bobbin leads to your answer."
-    :unexplained => "No single switch leads to your answer."
+    :unexplained if finding.began_on_gold => "No single switch leads to your answer."
+    :unexplained => "No single switch leads from your answer at pause {finding.pause} to this one."
   }
 }
