@@ -28,6 +28,7 @@ table Stitch | steps: Str {
 }
 
 pub fn Design.piece(self) -> Piece {
+  // Links have to outlast an upgrade, and Stet promises that `stream` and `below` won't change.
   var rng = random.stream(@number, Int(@level))
   motif = choose_motif(edit rng, @level.bobbins)
   lengths = List.filled_by(@level.pauses, pause => courses_in_first_stretch + pause)
@@ -44,7 +45,7 @@ pub fn Design.piece(self) -> Piece {
   }
 
   // The outermost pairs have the least to do, so the gold thread starts further in.
-  Piece { pattern, gold: rng.between(2, @level.bobbins - 3), pauses }
+  Piece { pattern, gold: 2 + rng.below(@level.bobbins - 4), pauses }
 }
 
 // The courses that a piece repeats.
