@@ -61,6 +61,16 @@ pub fn revealed(piece: Piece, findings: [Finding]) -> List<Dyed> {
     }
   }
 
+  // A slip from one wrong thread to another shows the way to the slip, too.
+  claim every finding in findings {
+    if finding.verdict is :jumped(_)
+        and finding.stretch.start != carried(piece.pattern, piece.gold, 0, finding.stretch.from) {
+      any length in result {
+        length.dye == :strayed and leads_to_slip(length, piece, finding)
+      }
+    }
+  }
+
   var dyed: List<Dyed> = [gilded(piece)]
   for finding in findings {
     from = match finding.verdict {
