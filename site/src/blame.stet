@@ -112,6 +112,16 @@ pub proof fn hazards_add_to_risk(easy: Suspect, hard: Suspect) {
   claim hard.risk() >= easy.risk()
 }
 
+// None of the three is ignored. The score is rounded, so this is for rows of up to a second, which
+// covers every level, and for a difference in speed of at least 5 ms.
+pub proof fn each_hazard_counts(easy: Suspect, hard: Suspect) {
+  require hard.went_under or not easy.went_under
+  require hard.bustle >= easy.bustle and hard.millis <= easy.millis <= 1000
+  claim if hard.went_under != easy.went_under { hard.risk() > easy.risk() }
+  claim if hard.bustle > easy.bustle { hard.risk() > easy.risk() }
+  claim if hard.millis <= easy.millis - 5 { hard.risk() > easy.risk() }
+}
+
 // Of suspects that are equally risky, this takes the last, since attention tires.
 pub fn likeliest(all: [Suspect]) -> Suspect? {
   claim (result is none) == all.is_empty()
