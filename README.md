@@ -16,12 +16,26 @@ tried in Chromium.
     stet prove --thorough
     stet test --thorough --scripts
 
-## An open question
+## Open questions
 
-The brief doesn't say what follows a wrong answer. Here you aren't told until the end, so your eye is
-taken to go on from the bobbin that you chose. That's the *watched* thread until the next pause. A
-wrong answer is explained only by one switch from that thread, made since the last pause. If you keep
-to the same wrong thread, the review says that there was no new slip.
+The brief settles none of these.
+
+**What follows a wrong answer?** Here you aren't told until the end, so your eye is taken to go on
+from the bobbin that you chose. That's the *watched* thread until the next pause. A wrong answer is
+explained only by one switch from that thread, made since the last pause. If you keep to the same
+wrong thread, the review says that there was no new slip. So it can find "No crossing to blame" where
+a switch from the gold would fit, as for A and then G in `apprentice-42`. It could fall back on the
+gold's crossings instead.
+
+**Should the cloth hide more?** About six rows of plain lace show below it, and a first stretch can
+be as short as seven. At a pause or a hold, a patient player can trace those rows.
+
+**Should both threads be pink in the row of a slip?** They are, if neither is gold, so that the pink
+is unbroken. If that's a stretch's last row, its replay ends with two pink bobbins, as for A and then
+E in `apprentice-42`. A loose end takes its nearest row's color, so a slip in the lace's first or
+last row can also color an end that you never followed. The alternative is one pink thread in a row.
+
+**Should a damaged link say so?** Now `?piece=virtuoso-42.` quietly opens a random Apprentice's piece.
 
 ## The rules that it keeps
 
@@ -38,7 +52,8 @@ functions, and all that it draws from their answers, is only tested.
   once in each row, doing just what the pattern says.
 - Proved, in `game.stet`: a game keeps its piece, skips no row, and ends each row as soon as it has
   had its time. It passes no pause without an answer, and ends only when every row has been worked.
-  Counting that time from the browser's frames is only tested.
+  Counting that time from the browser's frames is only tested, and so is how far through its row a
+  moving bobbin is drawn.
 - The drawing itself is only tested. On generated pieces, the curves cross at the pattern's crossings
   and nowhere else. At each level, a page test watches the bobbins through a whole game, traces the
   finished SVG, and compares the two. On an Apprentice's piece, the rows on the pillow, the loupes
@@ -59,20 +74,21 @@ functions, and all that it draws from their answers, is only tested.
 **The lace is uncovered with its true gold path.**
 - Proved, in `dye.stet`: whatever you answered, all of the gold thread is dyed gold, and no other is.
   Pink goes only on a thread that you watched, up to the slip, or that you chose, from the slip on.
-  Where you kept to a wrong thread, it runs for the whole stretch. That the pink before a slip is
-  never left out is only tested.
+  Neither length is left out, and both include the slip's row. Where you kept to a wrong thread, it
+  runs for the whole stretch. The loose ends' colors are only tested.
 
 **A crossing is blamed only if switching threads there leads to your answer. When none does, the
 review says so.**
 - Proved, in `review.stet` and `blame.stet`: the review has a verdict for each answer, in order. Both
-  of those rules hold of each, it never says that no crossing fits when one does, and a right answer
-  is never faulted. It's "on the gold" if the stretch began there, and otherwise "back on the gold".
+  of those rules hold of each, it never says that no crossing of the watched thread fits when one
+  does, and a right answer is never faulted. It's "on the gold" if the stretch began there, and
+  otherwise "back on the gold".
 - Proved: the crossings that fit are just those where the watched thread and the chosen one meet. A
   slip lists each of them once, with its true row and place, and which thread went under.
 - Proved: the blamed crossing has the highest score of those that fit, and a tie goes to the later
   one. The score is a rule of thumb, which favors a crossing where the watched bobbin went
-  underneath, beside other crossings, at speed. It's proved that none of those lowers it, and only
-  tested that each raises it.
+  underneath, beside other crossings, at speed. It's proved that none of those lowers it. In rows
+  of up to a second, each raises it, though speed has to differ by 5 ms to be sure of that.
 - Turning verdicts into words, rings and pins is only tested. `auditing.tests` works out every card,
   ring, pin and color from the drawn lace, for four games that take in every level and verdict.
 
@@ -86,13 +102,16 @@ and that nothing panics is only tested. That a new piece has its gold on the pil
 order is checked at run time.
 
 The pattern maker, the replay, holding, the keys and the phone layout are only tested. For sound,
-just the switch is tested. Nothing checks the help's diagrams, or holding when the window loses the
-focus but stays in view. The tests know a thread's color by its label, so nothing checks the colors
-in the style sheets, or that the gold's fade (0.8 s) ends before the bobbins move (1.2 s).
+just the switch is tested. No test covers holding when the window loses the focus but stays in view.
+The tests know a thread's color by its label, so none checks the colors in the style sheets, or that
+the gold's fade (0.8 s) ends before the bobbins move (1.2 s).
 
 ## Smaller rules
 
-- The bobbins are also held if you leave the window or open the help.
+- The bobbins are also held if you leave the window or open the help. After any hold, they wait at
+  least 0.7 s before they move.
+- A bobbin's letter can be typed in either case.
+- Tooltips are off during a stretch, since one would take the Escape that holds the bobbins.
 - Choosing another level gives up the game that's under way. So does a reload.
 - Sound is off at first. That choice is all that the page saves.
 - The bobbins move even if the device asks for reduced motion, since that's the game.
