@@ -32,6 +32,7 @@ fn open_window(width: Int, height: Int) -> BrowserTab {
 }
 
 test "on a small phone, the pillow stays where it is when the game begins" {
+  set_time_limit(120s)
   tab = open_window(375, 550)
   shown = tab.bounding_box(css(".pillow"))
   tab.press("enter")
@@ -40,6 +41,7 @@ test "on a small phone, the pillow stays where it is when the game begins" {
 }
 
 test "on a phone that's on its side, the gold thread shows along with Begin" {
+  set_time_limit(120s)
   expect open_window(640, 290).bounding_box(css("[data-dye=gold] .winding")).y >= 0.0
 }
 

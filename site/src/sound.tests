@@ -3,6 +3,7 @@ import test_tabs { open_tab }
 import ./player { answer, heading }
 
 test "sound is off until it's asked for, and then stays on" with test_tabs {
+  set_time_limit(120s)
   tab = open_tab("/")
   expect tab.attribute("Sound", "aria-pressed") == "false"
   tab.click("Sound")

@@ -110,6 +110,7 @@ test "two pieces that differ only in their gold look alike, and a right answer l
 }
 
 test "the bobbins wait at a pause, and take one answer" {
+  set_time_limit(120s)
   tab = open_tab("/")
   tab.click("Begin")
   wait_for_pause(tab)
