@@ -20,16 +20,6 @@ tried in Chromium.
 
 The brief settles none of these.
 
-**What follows a wrong answer?** Here you aren't told until the end, so your eye is taken to go on
-from the bobbin that you chose. That's the *watched* thread until the next pause. A wrong answer is
-explained only by one switch from that thread, made since the last pause. If you keep to the same
-wrong thread, the review says that there was no new slip. So it can find "No crossing to blame" where
-a switch from the gold would fit, as for A and then G in `apprentice-42`. It could fall back on the
-gold's crossings instead.
-
-**Should the cloth hide more?** About six rows of plain lace show below it, and a first stretch can
-be as short as seven. At a pause or a hold, a patient player can trace those rows.
-
 **Should both threads be pink in the row of a slip?** They are, if neither is gold, so that the pink
 is unbroken. If that's a stretch's last row, its replay ends with two pink bobbins, as for A and then
 E in `apprentice-42`. A loose end takes its nearest row's color, so a slip in the lace's first or
@@ -108,6 +98,13 @@ the gold's fade (0.8 s) ends before the bobbins move (1.2 s).
 
 ## Smaller rules
 
+- You learn nothing until the end, so your eye is taken to go on from the bobbin that you chose.
+  That's the *watched* thread until the next pause. A wrong answer is explained only by one switch
+  from that thread, made since the last pause. If you keep to the same wrong thread, the review says
+  that there was no new slip. It doesn't fall back on the gold's crossings, so it can find "No
+  crossing to blame" where a switch from the gold would fit, as for A and then G in `apprentice-42`.
+- About six rows of plain lace show below the cloth, since seeing the lace form is part of the
+  pleasure.
 - The bobbins are also held if you leave the window or open the help. After any hold, they wait at
   least 0.7 s before they move.
 - A bobbin's letter can be typed in either case.
