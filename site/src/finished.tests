@@ -1,7 +1,7 @@
 import test_tabs { BrowserTab, css, open_tab, wait }
 
-import ./player { answer, numbers_in }
-import ./watching { strokes, trace_lace }
+import ./player { answer, numbers_in, played }
+import ./watching { loose_ends, strokes, trace_lace }
 
 with test_tabs
 
@@ -84,4 +84,16 @@ test "each loupe shows just what the lace has there" {
     expect in_view.size > 0 and in_view.all(it => shown.has(it))
     expect shown.all(it => whole.has(it))
   }
+}
+
+test "slips in the first row and the last leave just the last answer's loose end pink" {
+  tab = played("apprentice-6", ["E", "D", "F"])
+  for within in [".whole-lace", ".finding:nth-child(1) .loupe", ".finding:nth-child(3) .loupe"] {
+    (before, after) = loose_ends(tab, within)
+    expect before == ["plain", "plain", "gold", "plain", "plain", "plain", "plain", "plain"]
+    expect after == ["plain", "plain", "gold", "plain", "plain", "strayed", "plain", "plain"]
+  }
+
+  expect trace_lace(tab)[37].sorted_by(it => it.bottom.0).map(it => it.dye)
+    == ["plain", "plain", "gold", "plain", "strayed", "strayed", "plain", "plain"]
 }

@@ -1,5 +1,5 @@
 // Plays the page as a person would, knowing only what it shows.
-import test_tabs { BrowserTab, css, wait }
+import test_tabs { BrowserTab, css, open_tab, wait }
 
 pub const letters: List<Text> = [
   "A", "B", "C", "D", "E", "F", "G", "H", "I", "J", "K", "L", "M", "N", "O", "P",
@@ -43,6 +43,13 @@ pub fn thread_dyed(tab: BrowserTab, dye: Str) -> Int {
   panic("no bobbin is {dye}")
 }
 
+// The color of this thread's bobbin, which has to be that of the thread that it hangs by.
+pub fn bobbin_dye(tab: BrowserTab, thread: Int) -> Text {
+  dye = tab.attribute(css("[data-thread='{thread}'] .bobbin"), "data-dye") else panic("no dye")
+  expect tab.attribute(css("[data-thread='{thread}'] .leash"), "data-dye") == dye
+  dye
+}
+
 pub fn wait_for_pause(tab: BrowserTab) {
   for _ in 0..20 {
     if tab.count(css(".choice")) > 0 { return }
@@ -55,4 +62,14 @@ pub fn wait_for_pause(tab: BrowserTab) {
 pub fn answer(tab: BrowserTab, letter: Str) {
   wait_for_pause(tab)
   tab.click("Bobbin {letter}")
+}
+
+// Plays a whole game, and waits until its review takes clicks.
+pub fn played(code: Str, answers: [Str]) -> BrowserTab {
+  tab = open_tab("/?piece={code}")
+  tab.set_frame_rate(20)
+  tab.click("Begin")
+  for letter in answers { answer(tab, letter) }
+  wait(1s)
+  tab
 }

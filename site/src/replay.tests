@@ -1,19 +1,14 @@
-import test_tabs { BrowserTab, css, open_tab, wait }
+import test_tabs { BrowserTab, css, wait }
 
-import ./player { answer, bobbin_order, bobbin_pose, gold_thread, letters, place_of, thread_dyed }
+import ./player {
+  bobbin_dye, bobbin_order, bobbin_pose, gold_thread, letters, place_of, played, thread_dyed,
+}
 import ./watching { crossings_in, swaps, trace_lace }
 
 with test_tabs
 
 // In this piece, C at the first pause is a slip at row 2.
-fn reviewed() -> BrowserTab {
-  tab = open_tab("/?piece=apprentice-93104")
-  tab.set_frame_rate(20)
-  tab.click("Begin")
-  for letter in ["C", "E", "B"] { answer(tab, letter) }
-  wait(1s)
-  tab
-}
+fn reviewed() -> BrowserTab { played("apprentice-93104", ["C", "E", "B"]) }
 
 fn shown(tab: BrowserTab) -> List<Text> { tab.texts(css(".cover text, .caption")) }
 
@@ -60,11 +55,45 @@ test "a replay of the last stretch makes just the lace's crossings, with the sam
 
 // In this piece, A is wrong. The thread that ends at G then crosses the gold, but never A's.
 test "a replay doesn't deny a switch that the gold thread offers" {
-  tab = open_tab("/?piece=apprentice-42")
-  tab.set_frame_rate(20)
-  tab.click("Begin")
-  for letter in ["A", "G", "A"] { answer(tab, letter) }
-  wait(1s)
+  tab = played("apprentice-42", ["A", "G", "A"])
   tab.click("Watch it again, up to pause 2")
   expect shown(tab)[1] == "No single switch leads from your answer at pause 1 to this one."
+}
+
+// Names each colored bobbin by the place that its thread has in `order`.
+fn colored(tab: BrowserTab, order: [Int]) -> List<Text> {
+  List
+    .filled_by(order.size, place => "{letters[place]} {bobbin_dye(tab, order[place])}")
+    .filter(it => not it.ends_with("plain"))
+}
+
+test "the pink passes from the watched bobbin to the chosen one halfway through the slip" {
+  tab = played("apprentice-42", ["A", "E", "C"])
+  tab.click("Watch it again, up to pause 2")
+  tab.type("Moment", "260")
+  before = bobbin_order(tab)
+  gold = "{letters[place_of(tab, gold_thread(tab))]} gold"
+  tab.type("Moment", "264")
+  expect colored(tab, before) == [gold, "E strayed"]
+  tab.type("Moment", "265")
+  expect colored(tab, before) == [gold, "F strayed"]
+  tab.type("Moment", "270")
+  expect bobbin_order(tab)[4..6] == [before[5], before[4]]
+  expect colored(tab, bobbin_order(tab)) == ["C gold", "E strayed"]
+  tab.type("Moment", "264")
+  expect colored(tab, before) == [gold, "E strayed"]
+}
+
+test "no bobbin is pink until the eye has left the gold" {
+  tab = played("apprentice-6", ["E", "D", "F"])
+  tab.click("Watch it again, up to pause 1")
+  before = bobbin_order(tab)
+  expect colored(tab, before) == ["C gold"]
+  tab.type("Moment", "4")
+  expect colored(tab, before) == ["C gold"]
+  tab.type("Moment", "5")
+  expect colored(tab, before) == ["B strayed", "C gold"]
+  tab.click("Play")
+  wait(15s)
+  expect colored(tab, bobbin_order(tab)) == ["B gold", "E strayed"]
 }

@@ -81,3 +81,15 @@ pub fn crossings_in(row: [Stroke]) -> List<Crossing> {
   after = threads.sorted_by(thread => row[thread].bottom.0)
   swaps(before, after, thread => row[thread].layer == "over")
 }
+
+// The colors of the loose ends before the first row, and of those after the last, from the left.
+pub fn loose_ends(tab: BrowserTab, within: Str) -> (List<Text>, List<Text>) {
+  ends = List.filled_by(tab.count(css("{within} .fringe")), i => {
+    target = css("{within} .fringe:nth-of-type({i + 1})")
+    at = numbers_in(tab.attribute(target, "d") else panic("no outline"))
+    (at[1], at[0], tab.attribute(target, "data-dye") else panic("no dye"))
+  })
+
+  dyes = ends.sorted_by(it => (it.0, it.1)).map(it => it.2)
+  (dyes[..dyes.size / 2], dyes[dyes.size / 2..])
+}
