@@ -1,9 +1,9 @@
 // Checks a whole review as a doubting player would, by following threads through the drawn lace.
 // It uses none of the page's own code.
-import test_tabs { BrowserTab, css, open_tab }
+import test_tabs { BrowserTab, css, open_tab, wait }
 
-import ./player { answer, gold_thread, heading, letters, numbers_in }
-import ./watching { Stroke, crossings_in, trace_lace }
+import ./player { answer, bobbin_dye, gold_thread, heading, letters, numbers_in }
+import ./watching { Stroke, crossings_in, loose_ends, trace_lace }
 
 with test_tabs
 
@@ -127,13 +127,11 @@ fn check_dyes(lace: [List<Stroke>], leg: Leg, gold: Int, blamed: Int?) {
   }
 }
 
-// Between them these games have every verdict, and each ends in a slip that has rivals.
-test "every card, ring, pin and colored thread agrees with the drawn lace" {
-  set_time_limit(120s)
-  (level, typed) =
-    each(("apprentice", "HDD"), ("lacemaker", "KLKC"), ("virtuoso", "BGEGC"), ("virtuoso", "IKOHB"))
+// Plays a game with a letter of `typed` for each answer. The last of its results is the gold
+// thread.
+fn play_and_trace(code: Str, typed: Str) -> (BrowserTab, List<List<Stroke>>, List<Leg>, Int) {
   answers = typed.bytes.map(byte => "{Char(byte)}")
-  tab = open_tab("/?piece={level}-42")
+  tab = open_tab("/?piece={code}")
   tab.set_frame_rate(20)
   gold = gold_thread(tab)
   lengths = List.filled_by(
@@ -146,6 +144,15 @@ test "every card, ring, pin and colored thread agrees with the drawn lace" {
   lace = trace_lace(tab)
   legs = legs_of(lace, gold, lengths, answers)
   expect tab.count(css(".finding")) == legs.size and lengths.sum() == lace.size
+  (tab, lace, legs, gold)
+}
+
+// Between them these games have every verdict, and each ends in a slip that has rivals.
+test "every card, ring, pin and colored thread agrees with the drawn lace" {
+  set_time_limit(120s)
+  (level, typed) =
+    each(("apprentice", "HDD"), ("lacemaker", "KLKC"), ("virtuoso", "BGEGC"), ("virtuoso", "IKOHB"))
+  (tab, lace, legs, gold) = play_and_trace("{level}-42", typed)
   expect legs[legs.size - 1].meetings.size >= 2
   var losses = List<Text>()
   for leg in legs {
@@ -161,4 +168,64 @@ test "every card, ring, pin and colored thread agrees with the drawn lace" {
 
   expect heading(tab) == losses[0]
   expect tab.has_text(css(".headline"), "{legs.size - losses.size} of {legs.size} right")
+}
+
+// The color of each thread's end, once this many tenths of a row have been worked. The eye is on
+// one thread at a time, and jumps halfway through the row that's blamed.
+fn dyes_at(tenths: Int, leg: Leg, blamed: Int?, gold: Int, threads: [Int]) -> List<Text> {
+  threads.map(thread => {
+    is_followed = match blamed {
+      some(slip) => thread == if tenths < slip * 10 + 5 { leg.watched } else { leg.chosen }
+      none => thread == leg.watched and thread == leg.chosen
+    }
+
+    if thread == gold { "gold" } else if is_followed { "strayed" } else { "plain" }
+  })
+}
+
+// A stretch's two ends, the middle of each row, and every step from just before a slip to just
+// after.
+fn telling_moments(leg: Leg, blamed: Int?) -> List<Int> {
+  (start, end) = (leg.from * 10, leg.to * 10)
+  List.filled_by(end - start + 1, n => start + n).filter(tenths => {
+    is_near_slip = blamed is some(slip) and (tenths - (slip * 10 + 5)).abs() <= 6
+    is_near_slip or tenths % 10 == 5 or tenths == start or tenths == end
+  })
+}
+
+// Between them these games end in every verdict, and have slips in a stretch's first and last rows.
+test "a bobbin or a loose end is pink only while the eye is on it" {
+  set_time_limit(4m)
+  (code, typed) = each(
+    ("apprentice-6", "EDF"),
+    ("apprentice-6", "EED"),
+    ("apprentice-6", "EDB"),
+    ("apprentice-6", "EDC"),
+    ("apprentice-6", "BGC"),
+    ("lacemaker-42", "KLKC"),
+    ("virtuoso-42", "BGEGC"),
+  )
+  (tab, lace, legs, gold) = play_and_trace(code, typed)
+  threads = List.filled_by(lace[0].size, thread => thread)
+  wait(1s)
+  for leg in legs {
+    blamed = check_verdict(tab, lace, leg, gold)
+    moments = telling_moments(leg, blamed)
+    tab.click("Watch it again, up to pause {leg.pause}")
+    for tenths in moments + moments.reversed() {
+      tab.type("Moment", "{tenths}")
+      expect threads.map(it => bobbin_dye(tab, it)) == dyes_at(tenths, leg, blamed, gold, threads)
+    }
+
+    tab.click("Close")
+  }
+
+  last = legs[legs.size - 1]
+  last_slip = check_verdict(tab, lace, last, gold)
+  before: List<Text> = threads.map(it => if it == gold { "gold" } else { "plain" })
+  after = dyes_at(last.to * 10, last, last_slip, gold, order_below(lace[last.to - 1]))
+  expect loose_ends(tab, ".whole-lace") == (before, after)
+  for leg in legs {
+    expect loose_ends(tab, ".finding:nth-child({leg.pause}) .loupe") == (before, after)
+  }
 }

@@ -3,7 +3,7 @@ import test_tabs { BrowserTab, css, wait }
 import ./player {
   bobbin_dye, bobbin_order, bobbin_pose, gold_thread, letters, place_of, played, thread_dyed,
 }
-import ./watching { crossings_in, swaps, trace_lace }
+import ./watching { crossings_in, strokes, swaps, trace_lace }
 
 with test_tabs
 
@@ -96,4 +96,28 @@ test "no bobbin is pink until the eye has left the gold" {
   tab.click("Play")
   wait(15s)
   expect colored(tab, bobbin_order(tab)) == ["B gold", "E strayed"]
+}
+
+test "a replay that's playing has one pink bobbin at every frame, and changes it in mid-slip" {
+  set_time_limit(120s)
+  tab = played("apprentice-42", ["A", "E", "C"])
+  tab.click("Watch it again, up to pause 2")
+  watched = thread_dyed(tab, "strayed")
+  always(
+    () => tab.count(css(".bobbin[data-dye=strayed]")) == 1,
+    () => {
+      for _ in 0..100 {
+        if bobbin_dye(tab, watched) == "plain" { break }
+        wait(50ms)
+      }
+
+      expect tab.value("Moment") == "265"
+      wait(5s)
+    },
+  )
+  expect shown(tab)[1] == "You chose E, but C was gold."
+  expect colored(tab, bobbin_order(tab)) == ["C gold", "E strayed"]
+
+  // The lace on the pillow keeps both threads pink in the slip's row.
+  expect strokes(tab, ".pillow .threads:nth-child(3)").count(it => it.dye == "strayed") == 2
 }
