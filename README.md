@@ -20,11 +20,6 @@ tried in Chromium.
 
 The brief settles none of these.
 
-**Should both threads be pink in the row of a slip?** They are, if neither is gold, so that the pink
-is unbroken. If that's a stretch's last row, its replay ends with two pink bobbins, as for A and then
-E in `apprentice-42`. A loose end takes its nearest row's color, so a slip in the lace's first or
-last row can also color an end that you never followed. The alternative is one pink thread in a row.
-
 **Should a damaged link say so?** Now `?piece=virtuoso-42.` quietly opens a random Apprentice's piece.
 
 ## The rules that it keeps
@@ -65,7 +60,19 @@ functions, and all that it draws from their answers, is only tested.
 - Proved, in `dye.stet`: whatever you answered, all of the gold thread is dyed gold, and no other is.
   Pink goes only on a thread that you watched, up to the slip, or that you chose, from the slip on.
   Neither length is left out, and both include the slip's row. Where you kept to a wrong thread, it
-  runs for the whole stretch. The loose ends' colors are only tested.
+  runs for the whole stretch.
+
+**A replay never has two pink bobbins, apart from a fade. If it ends with one, you chose that one.**
+- Until halfway through the slip's row, the pink bobbin is the one that you watched, or none if that
+  was the gold. From halfway on, it's the one that you chose. The thread that it hangs by is pink
+  with it. The lace's own rows have both threads pink in a slip's row, so that the line is unbroken.
+- No loose end before the first row is pink. After the last, only your last answer's is, and only if
+  that verdict is a slip or "Still astray".
+- Proved, in `dye.stet`: the thread that your eye is on changes as above, and no other thread's end
+  is pink. At a pause, a thread's end is pink just when you chose it and the verdict is one of those two.
+- That a replay, the lace and the loupes ask about the right moment is only tested, and so are the
+  loose ends before the first row. `auditing.tests` moves each replay's slider both ways and reads
+  every loose end, in seven games that end in every verdict.
 
 **A crossing is blamed only if switching threads there leads to your answer. When none does, the
 review says so.**

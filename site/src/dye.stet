@@ -1,7 +1,8 @@
-// Which lengths of thread are colored.
-import ./pattern { carried }
+// Which lengths of thread are colored, and which of their ends.
+import ./game { Game }
+import ./pattern { carried, never_merge }
 import ./piece { Piece }
-import ./review { Finding }
+import ./review { Finding, review }
 import ./strands { Strand }
 
 // `strayed` is for a plain thread that the player followed by mistake.
@@ -114,4 +115,61 @@ spec fn leads_to_slip(length: Dyed, piece: Piece, finding: Finding) -> Bool {
       :stayed => length.to == seen.from + 1
       else => false
     }
+}
+
+// The color of a thread's end, which is its bobbin or a loose end. The lace has two pink threads in
+// a slip's row, to keep the line unbroken, but an end is pink only while it's being `followed`.
+pub fn end_dye(strand: Strand, dyed: [Dyed], followed: Int?) -> Dye {
+  claim (result == :gold) == (dye_of(strand, dyed) == :gold)
+  claim (result == :strayed) == (followed == strand.thread and result != :gold)
+
+  if dye_of(strand, dyed) == :gold { return :gold }
+  if followed == strand.thread { :strayed } else { :plain }
+}
+
+// The thread that the player's eye was on, `share` of the way through a row of this finding's
+// stretch. Only a wrong answer that's explained has one.
+pub fn followed_at(piece: Piece, finding: Finding, row: Int, share: F64) -> Int? {
+  spec seen = finding.stretch
+  claim (result is not none) == (finding.verdict is :jumped(_) | :stayed)
+
+  // It's the watched thread until halfway through the slip's row, and the chosen one from there.
+  claim if result is some(thread) {
+    if finding.verdict is :jumped(slip) and row <= slip.row and (row != slip.row or share < 0.5) {
+      carried(piece.pattern, thread, 0, seen.from) == seen.start
+    } else {
+      carried(piece.pattern, thread, 0, seen.to) == seen.answer
+    }
+  }
+
+  stretch = finding.stretch
+  match finding.verdict {
+    :jumped(slip) if row < slip.row or (row == slip.row and share < 0.5) =>
+      piece.thread_at(stretch.from, stretch.start)
+    :jumped(_) | :stayed => piece.thread_at(stretch.to, stretch.answer)
+    :kept | :regained | :unexplained => none
+  }
+}
+
+// The same, once the stretch's last row is done.
+pub fn followed_at_pause(piece: Piece, finding: Finding) -> Int? {
+  followed_at(piece, finding, finding.stretch.to - 1, 1.0)
+}
+
+// However late the slip, a stretch ends with no pink but on the thread that the player chose.
+pub proof fn only_the_answer_ends_pink(game: Game, pause: Int, strand: Strand) {
+  require 0 <= pause < game.answers.size and strand.row == game.piece.pauses[pause] - 1
+  require 0 <= strand.thread < game.piece.pattern.bobbins
+
+  spec piece = game.piece
+  spec findings = review(piece, game.answers)
+  spec followed = followed_at_pause(piece, findings[pause])
+  claim (end_dye(strand, revealed(piece, findings), followed) == :strayed)
+    == (findings[pause].verdict is :jumped(_) | :stayed
+      and carried(piece.pattern, strand.thread, 0, piece.pauses[pause]) == game.answers[pause])
+
+  // No other thread ends at the answer.
+  if followed is some(chosen) {
+    never_merge(piece.pattern, strand.thread, chosen, 0, piece.pauses[pause])
+  }
 }

@@ -1,7 +1,7 @@
 // The finished lace, with the player's answers and slips marked on it.
 import extra/zoomable { Zoomable }
 
-import ./dye { Dyed, dye_of }
+import ./dye { Dyed, end_dye }
 import ./lace { Lace, Point }
 import ./review { Finding }
 import ./tension { row_height }
@@ -12,7 +12,7 @@ const margin = 44.0
 const wide_window = "(min-width: 48rem)"
 
 // The lace lies on its side if the window is wide enough, and otherwise hangs as it was made.
-pub view FinishedLace(lace: Lace, findings: [Finding], dyed: [Dyed]) {
+pub view FinishedLace(lace: Lace, findings: [Finding], dyed: [Dyed], last_followed: Int?) {
   var is_wide = Window.matches_media(wide_window)
 
   task follow_window {
@@ -33,7 +33,7 @@ pub view FinishedLace(lace: Lace, findings: [Finding], dyed: [Dyed]) {
         turn = if @is_wide { 90 } else { 0 }
         <g transform="rotate({-turn})" font-size={8.0 + lace.width() / 45.0}>
           for finding in findings { <PauseLine lace={lace} finding={finding} turn={turn}/> }
-          <Fringes lace={lace} dyed={dyed}/>
+          <Fringes lace={lace} dyed={dyed} last_followed={last_followed}/>
           <Threads lace={lace} strands={lace.between(0, lace.rows.size)} dyed={dyed}/>
           for finding in findings { <Marks lace={lace} finding={finding}/> }
         </g>
@@ -62,19 +62,19 @@ view PauseLine(lace: Lace, finding: Finding, turn: Int) {
   </g>
 }
 
-// The loose ends, before the first row and after the last.
-view Fringes(lace: Lace, dyed: [Dyed]) {
+// The loose ends, before the first row and after the last. Nobody has strayed before the first.
+view Fringes(lace: Lace, dyed: [Dyed], last_followed: Int?) {
   for strand in lace.rows[0] {
     <path
       class="fringe"
-      data-dye={dye_of(strand, dyed).name}
+      data-dye={end_dye(strand, dyed, none).name}
       d="M {lace.curve(strand).start.text()} v {-fringe}"
     />
   }
   for strand in lace.rows[lace.rows.size - 1] {
     <path
       class="fringe"
-      data-dye={dye_of(strand, dyed).name}
+      data-dye={end_dye(strand, dyed, last_followed).name}
       d="M {lace.curve(strand).end.text()} v {fringe}"
     />
   }
@@ -98,7 +98,7 @@ view Marks(lace: Lace, finding: Finding) {
 }
 
 // A close look at the crossing that's blamed, or else at the answer.
-pub view Loupe(lace: Lace, finding: Finding, dyed: [Dyed]) {
+pub view Loupe(lace: Lace, finding: Finding, dyed: [Dyed], last_followed: Int?) {
   row = finding.blamed()?.row else finding.stretch.to
   center = match finding.blamed() {
     some(suspect) => lace.crossing(row, suspect.place)
@@ -106,7 +106,7 @@ pub view Loupe(lace: Lace, finding: Finding, dyed: [Dyed]) {
   }
 
   <svg class="loupe" viewBox="{center.x - 26.0} {center.y - 26.0} 52 52" aria-hidden="true">
-    <Fringes lace={lace} dyed={dyed}/>
+    <Fringes lace={lace} dyed={dyed} last_followed={last_followed}/>
     <Threads lace={lace} strands={lace.between(row - 3, row + 4)} dyed={dyed}/>
     <Marks lace={lace} finding={finding}/>
   </svg>

@@ -5,7 +5,7 @@ import ./lace { Lace, Point }
 import ./strands { Strand }
 import ./tension { lane_width, row_height }
 import ./threads { Threads }
-import ./dye { Dyed, dye_of }
+import ./dye { Dye, Dyed, end_dye }
 
 const lace_scale = 1.55
 
@@ -13,8 +13,16 @@ const lace_scale = 1.55
 const working_edge_y = 185.0
 const rows_in_view = 9
 
-// Shows the work `share` of the way through `row`. The children are drawn on top.
-pub view Pillow(lace: Lace, row: Int, share: F64, dyed: [Dyed], children: view()) {
+// Shows the work `share` of the way through `row`. In a replay, `followed` is the thread that the
+// player's eye was on. The children are drawn on top.
+pub view Pillow(
+  lace: Lace,
+  row: Int,
+  share: F64,
+  dyed: [Dyed],
+  followed: Int? = none,
+  children: view(),
+) {
   width = lace.bobbins * 54 + 10
   lace_top = working_edge_y - (F64(row) + share) * row_height * lace_scale
 
@@ -49,7 +57,7 @@ pub view Pillow(lace: Lace, row: Int, share: F64, dyed: [Dyed], children: view()
       </text>
     }
     for strand in lace.rows[row].sorted_by(it => Int(it.layer)) {
-      <Hanging lace={lace} strand={strand} share={share} dyed={dyed}/>
+      <Hanging lace={lace} strand={strand} share={share} dye={end_dye(strand, dyed, followed)}/>
     }
     children()
   </svg>
@@ -74,9 +82,8 @@ view WorkedRows(lace: Lace, rows_done: Int, dyed: [Dyed]) {
 }
 
 // A bobbin, and the thread that joins it to the lace.
-view Hanging(lace: Lace, strand: Strand, share: F64, dyed: [Dyed]) {
+view Hanging(lace: Lace, strand: Strand, share: F64, dye: Dye) {
   pose = moving_pose(strand, lace.bobbins, share)
-  dye = dye_of(strand, dyed)
   top = Point { x: lace.curve(strand).first(share).end.x * lace_scale, y: working_edge_y }
 
   <g data-thread={strand.thread}>

@@ -2,9 +2,9 @@
 import icons { Icon }
 import widgets/dialog
 
-import ./dye { Dyed }
+import ./dye { Dyed, followed_at }
 import ./lace { Lace }
-import ./pattern { Pattern }
+import ./piece { Piece }
 import ./pillow { Cover, Pillow }
 import ./review { Finding }
 import ./wording
@@ -15,7 +15,7 @@ const row_millis = 800.0
 const blamed_row_millis = 2800.0
 const rows_before_slip = 2
 
-pub view Replay(pattern: Pattern, lace: Lace, finding: Finding, dyed: [Dyed], on.close) {
+pub view Replay(piece: Piece, lace: Lace, finding: Finding, dyed: [Dyed], on.close) {
   live stretch = finding.stretch
   live blamed_row = finding.blamed()?.row
 
@@ -23,6 +23,8 @@ pub view Replay(pattern: Pattern, lace: Lace, finding: Finding, dyed: [Dyed], on
   var position = F64(max(@stretch.from, (@blamed_row else 0) - rows_before_slip))
   var is_playing = true
   live row = @position.to_int_clamped(@stretch.from, @stretch.to - 1)
+  live share = @position - F64(@row)
+  live followed = followed_at(piece, finding, @row, @share)
   live is_over = @position >= F64(@stretch.to)
 
   task run_on {
@@ -57,8 +59,8 @@ pub view Replay(pattern: Pattern, lace: Lace, finding: Finding, dyed: [Dyed], on
       </button>
     </header>
     <div class="screen">
-      <Pillow lace={lace} row={@row} share={@position - F64(@row)} dyed={dyed}>
-        <Cover label="Row {@row + 1}: {pattern.rows[@row].turn.name}"/>
+      <Pillow lace={lace} row={@row} share={@share} dyed={dyed} followed={@followed}>
+        <Cover label="Row {@row + 1}: {piece.pattern.rows[@row].turn.name}"/>
       </Pillow>
     </div>
     <p class="caption" class.slip={@blamed_row == @row and not @is_over}>

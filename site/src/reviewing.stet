@@ -3,7 +3,7 @@ import browser
 import icons { Icon }
 import widgets/toasts
 
-import ./dye { Dyed, revealed }
+import ./dye { Dyed, followed_at_pause, revealed }
 import ./finished { FinishedLace, Legend, Loupe }
 import ./link { code_of }
 import ./play
@@ -14,6 +14,7 @@ import ./wording
 pub view Reviewing() {
   live findings = review(play.game.piece, play.game.answers)
   live dyed = revealed(play.game.piece, @findings)
+  live last_followed = followed_at_pause(play.game.piece, @findings[@findings.size - 1])
 
   // The buttons wait a moment, or a double click on the last bobbin could throw the review away.
   var is_ready = false
@@ -24,10 +25,12 @@ pub view Reviewing() {
   }
 
   <Summary findings={@findings} is_ready={@is_ready}/>
-  <FinishedLace lace={play.lace} findings={@findings} dyed={@dyed}/>
+  <FinishedLace lace={play.lace} findings={@findings} dyed={@dyed} last_followed={@last_followed}/>
   <Legend/>
   <ol class="findings" inert={not @is_ready}>
-    for finding in @findings { <FindingCard finding={finding} dyed={@dyed}/> }
+    for finding in @findings {
+      <FindingCard finding={finding} dyed={@dyed} last_followed={@last_followed}/>
+    }
   </ol>
 }
 
@@ -72,12 +75,12 @@ fn copy_link() {
   }
 }
 
-view FindingCard(finding: Finding, dyed: [Dyed]) {
+view FindingCard(finding: Finding, dyed: [Dyed], last_followed: Int?) {
   var is_replaying = false
 
   <li class="finding" class.right={finding.is_right()}>
     <div class="top">
-      <Loupe lace={play.lace} finding={finding} dyed={dyed}/>
+      <Loupe lace={play.lace} finding={finding} dyed={dyed} last_followed={last_followed}/>
       <h3><small>"Pause {finding.pause + 1} "</small>{wording.title(finding)}</h3>
     </div>
     <p class="outcome">{wording.outcome(finding)}</p>
@@ -91,7 +94,7 @@ view FindingCard(finding: Finding, dyed: [Dyed]) {
     </button>
     if @is_replaying {
       <Replay
-        pattern={play.piece.pattern}
+        piece={play.piece}
         lace={play.lace}
         finding={finding}
         dyed={dyed}
