@@ -51,6 +51,12 @@ test "a damaged link gives an apprentice's piece" with test_tabs {
   expect open_tab("/?piece={code}").count(css(".bobbin")) == 8
 }
 
+const apology = "That link doesn’t name a piece, so here’s a new one."
+
+test "a link that was copied with a full stop says that it names no piece" with test_tabs {
+  expect open_tab("/?piece=virtuoso-42.").is_visible(apology)
+}
+
 test "the review copies a link to its piece" with test_tabs {
   tab = open_tab("/?from=mail&piece=apprentice-42#top")
   tab.set_frame_rate(20)
