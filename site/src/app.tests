@@ -1,4 +1,4 @@
-import test_tabs { BrowserTab, css, open_blank_tab, open_tab, wait }
+import test_tabs { BrowserTab, css, open_blank_tab, open_tab, role, wait }
 
 import ./player { heading, wait_for_pause }
 
@@ -64,6 +64,29 @@ test "in any window, the bobbins stay in view and the pillow keeps still, whatev
   }
 
   expect prompts.size == 5
+}
+
+test "in any window, a damaged link's sentence is in view, hides nothing and moves nothing" {
+  set_time_limit(120s)
+  (width, height) = each((320, 480), (375, 700), (540, 400), (640, 290), (1280, 400), (1280, 720))
+  tab = open_window(width, height)
+  usual = [tab.bounding_box(css(".pillow")), tab.bounding_box("Begin")]
+  tab.visit("/?piece=virtuoso-42.")
+  sentence = tab.bounding_box(role(:alert))
+  for box in [
+    sentence,
+    tab.bounding_box(css("[data-dye=gold] .winding")),
+    tab.bounding_box("Begin"),
+  ] {
+    expect 0.0 <= box.x and box.x + box.width <= F64(width)
+    expect 0.0 <= box.y and box.y + box.height <= F64(height)
+  }
+
+  expect not tab.bounding_boxes(css(".pillow, .prompt > *")).any(box => box.overlaps(sentence))
+  expect [tab.bounding_box(css(".pillow")), tab.bounding_box("Begin")] == usual
+  tab.press("enter")
+  wait(500ms)
+  expect tab.bounding_box(css(".pillow")) == usual[0] and tab.count(css(".pause")) == 3
 }
 
 test "random use doesn't break the page" {

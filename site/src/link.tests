@@ -1,6 +1,7 @@
 import codec
 import sha256
-import test_tabs { css, open_tab, wait }
+import sim
+import test_tabs { BrowserTab, css, open_blank_tab, open_tab, role, wait }
 
 import ./player { answer }
 
@@ -46,15 +47,87 @@ test "a link opens its piece, until another is started" with test_tabs {
   expect tab.texts(css(".cover text")) == started
 }
 
-test "a damaged link gives an apprentice's piece" with test_tabs {
-  code = each("", "virtuoso", "virtuoso-0", "virtuoso-100000", "virtuoso-x", "weaver-3")
-  expect open_tab("/?piece={code}").count(css(".bobbin")) == 8
-}
-
 const apology = "That link doesn’t name a piece, so here’s a new one."
 
 test "a link that was copied with a full stop says that it names no piece" with test_tabs {
   expect open_tab("/?piece=virtuoso-42.").is_visible(apology)
+}
+
+fn cover(tab: BrowserTab) -> Text { tab.texts(css(".cover text"))[0] }
+
+test "a damaged link gives an apprentice's piece, and says so" with test_tabs {
+  code = each(
+    "",
+    "virtuoso",
+    "Virtuoso-42",
+    "virtuoso-0",
+    "virtuoso-100000",
+    "virtuoso-x",
+    "weaver-3",
+    "master-3",
+    "%E0%A4%A",
+  )
+  tab = open_tab("/?piece={code}")
+  expect tab.count(css(".bobbin")) == 8 and tab.texts(role(:alert)) == [apology]
+}
+
+test "a link opens the piece that it names, and with any damage says that it can't" (design: Design)
+    with test_tabs {
+  set_time_limit(120s)
+  (level, number) = (design.level, design.number)
+  name = "{level.title}’s piece no. {number}"
+  whole = "piece={level.name}-{number}"
+  tab = open_blank_tab()
+  for query in [whole, "piece={level.name}-0{number}", "{whole}&from=mail", "a=b&{whole}#top"] {
+    tab.visit("/?{query}")
+    expect cover(tab) == name and not tab.is_visible(apology)
+  }
+
+  // These are cut short, run on, miss a letter, or are spelled another way.
+  cut = "piece".size + Sim.below(level.name.size + 3)
+  gap = "piece=".size + Sim.below(level.name.size + 1)
+  damaged: List<Text> = [
+    whole[..cut],
+    whole + [".", ",", ")", "/", "%20", "%", "-", "00000"][Sim.below(8)],
+    whole[..gap] + whole[gap + 1..],
+    "piece={level.title}-{number}",
+  ]
+  for query in damaged {
+    tab.visit("/?{query}")
+    expect cover(tab).starts_with("Apprentice’s piece") and tab.is_visible(apology)
+  }
+}
+
+test "an address that's whole, or asks for no piece, gets no apology" with test_tabs {
+  (address, name) = each(
+    ("/", "Apprentice’s piece"),
+    ("/?from=mail", "Apprentice’s piece"),
+    ("/?piece=virtuoso-42", "Virtuoso’s piece no. 42"),
+    ("/?piece=virtuoso-042", "Virtuoso’s piece no. 42"),
+    ("/?piece=virtuoso-42&from=mail", "Virtuoso’s piece no. 42"),
+  )
+  tab = open_tab(address)
+  expect cover(tab).starts_with(name) and not tab.is_visible(apology)
+}
+
+test "the apology stays until Begin or another level, and never comes back" with test_tabs {
+  tab = open_tab("/?piece=virtuoso-42.")
+  tab.set_frame_rate(20)
+  for button in ["Apprentice", "How to play", "Got it"] { tab.click(button) }
+  wait(1m)
+  expect tab.is_visible(apology)
+  leaving = each("Begin", "Lacemaker")
+  tab.click(leaving)
+  expect not tab.is_visible(apology)
+  if leaving == "Begin" {
+    for _ in 0..3 { answer(tab, "A") }
+    wait(1s)
+    tab.click("Same piece again")
+  } else {
+    tab.click("Apprentice")
+  }
+
+  expect tab.is_visible("Begin") and not tab.is_visible(apology)
 }
 
 test "the review copies a link to its piece" with test_tabs {
