@@ -16,12 +16,6 @@ tried in Chromium.
     stet prove --thorough
     stet test --thorough --scripts
 
-## Open questions
-
-The brief settles none of these.
-
-**Should a damaged link say so?** Now `?piece=virtuoso-42.` quietly opens a random Apprentice's piece.
-
 ## The rules that it keeps
 
 The proofs are about values, and stop where a view takes over. What the page passes to the proved
@@ -93,6 +87,13 @@ review says so.**
 - This is only tested. `link.tests` has fingerprints of about 200 pieces of each level, so a change
   to the pattern maker, the levels or Stet's random numbers fails there.
 
+**A link opens the piece that it names, or says that it can't.**
+- If the address has a `piece` that names none, even an empty one, the page doesn't guess. It opens a
+  new Apprentice's piece, and says so in the place of the empty progress bars, until you press Begin
+  or choose another level.
+- This is only tested, on generated links. In six windows, a test sees that the sentence is in view,
+  and covers neither the pillow nor Begin.
+
 It's proved that weaving a pattern and reviewing a game's answers always end, and that neither they
 nor answering with a place on the pillow can panic. Elsewhere a proof covers the calls that return,
 and that nothing panics is only tested. That a new piece has its gold on the pillow and its pauses in
@@ -134,4 +135,5 @@ It's in `site/src`, with each file's tests and styles beside it.
 
 It uses Stet's look, icons, dialog, toasts, tooltips, shortcuts and extra/zoomable. It leaves out
 widgets/tabs for the levels, since there an arrow key selects a tab, which would end a game. The help
-names its keys in a sentence, since the shortcuts' sheet would have a line for every bobbin.
+names its keys in a sentence, since the shortcuts' sheet would have a line for every bobbin. A
+damaged link's sentence isn't a toast, since on a phone that would lie over Begin.

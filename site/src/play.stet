@@ -19,12 +19,16 @@ pub live lace = Lace(@piece.pattern)
 pub var game = Game(@piece)
 pub var is_held = false
 
+// The page was opened by a link that names no piece, and the player hasn't yet gone on from there.
+pub var is_link_damaged = router.query("piece") is some(code) and design_of(code) is none
+
 fn fresh_design(level: Level) -> Design {
   Design { level, number: 1 + Random.below(highest_number) }
 }
 
 pub fn start_new(level: Level) {
   @design = fresh_design(level)
+  @is_link_damaged = false
   router.replace("?piece={code_of(@design)}")
   start_again()
 }
@@ -34,9 +38,13 @@ pub fn start_again() {
   @is_held = false
 }
 
+pub fn begin() {
+  @game.begin()
+  @is_link_damaged = false
+}
+
 pub fn hold() { @is_held = @game.is_running() }
 pub fn carry_on() { @is_held = false }
-pub fn begin() { @game.begin() }
 pub fn point_to(place: Int) { @game.point_to(place) }
 
 task work {

@@ -15,7 +15,7 @@
 .chosen { animation: fade 0.5s 0.6s forwards }
 @keyframes fade { to { opacity: 0 } }
 
-.progress, .prompt {
+.progress, .apology, .prompt {
   display: flex;
   align-items: center;
   width: min(100%, 46rem);
@@ -38,6 +38,20 @@ progress { flex: 1; min-width: 0; height: 3px; background: var(--border) }
 }
 
 .answered { background: var(--linen); color: var(--night); font-weight: 700 }
+
+/* It takes up just the progress bars' 1.6rem, so nothing moves when it goes. */
+.apology {
+  justify-content: center;
+  height: 2.6rem;
+  margin-block: -0.5rem;
+  padding-inline: 0.75rem;
+  border-radius: 0.6rem;
+  background: var(--madder);
+  font-size: 0.9rem;
+  line-height: 1.2;
+  text-align: center;
+  text-wrap: balance;
+}
 
 /* Its height is fixed, or a page that's scrolled down to it would jump whenever it changed. */
 .prompt { justify-content: space-between; gap: 1rem; height: 4.25rem }
