@@ -1,7 +1,6 @@
 import codec
 import sha256
-import sim
-import test_tabs { BrowserTab, css, open_blank_tab, open_tab, role, wait }
+import test_tabs { BrowserTab, css, open_tab, role, wait }
 
 import ./player { answer }
 
@@ -71,29 +70,32 @@ test "a damaged link gives an apprentice's piece, and says so" with test_tabs {
   expect tab.count(css(".bobbin")) == 8 and tab.texts(role(:alert)) == [apology]
 }
 
-test "a link opens the piece that it names, and with any damage says that it can't" (design: Design)
-    with test_tabs {
+type Mishap = intact | padded | tagged | cut_short(u8) | run_on(u8) | lost_letter(u8) | capital
+
+test "a link opens the piece that it names, and with any damage says that it can't" (
+  design: Design,
+  mishap: Mishap,
+) with test_tabs {
   set_time_limit(120s)
   (level, number) = (design.level, design.number)
-  name = "{level.title}’s piece no. {number}"
-  whole = "piece={level.name}-{number}"
-  tab = open_blank_tab()
-  for query in [whole, "piece={level.name}-0{number}", "{whole}&from=mail", "a=b&{whole}#top"] {
-    tab.visit("/?{query}")
-    expect cover(tab) == name and not tab.is_visible(apology)
+  code = "{level.name}-{number}"
+  query = match mishap {
+    :intact => "piece={code}"
+    :padded => "piece={level.name}-0{number}"
+    :tagged => "a=b&piece={code}&from=mail#top"
+    :cut_short(n) => "piece" + "={code}"[..Int(n) % (level.name.size + 3)]
+    :run_on(n) => "piece={code}" + [".", ",", ")", "/", "%20", "%", "-", "00000"][n % 8]
+    :lost_letter(n) => {
+      at = Int(n) % (level.name.size + 1)
+      "piece={code[..at]}{code[at + 1..]}"
+    }
+    :capital => "piece={level.title}-{number}"
   }
 
-  // These are cut short, run on, miss a letter, or are spelled another way.
-  cut = "piece".size + Sim.below(level.name.size + 3)
-  gap = "piece=".size + Sim.below(level.name.size + 1)
-  damaged: List<Text> = [
-    whole[..cut],
-    whole + [".", ",", ")", "/", "%20", "%", "-", "00000"][Sim.below(8)],
-    whole[..gap] + whole[gap + 1..],
-    "piece={level.title}-{number}",
-  ]
-  for query in damaged {
-    tab.visit("/?{query}")
+  tab = open_tab("/?{query}")
+  if mishap is :intact | :padded | :tagged {
+    expect cover(tab) == "{level.title}’s piece no. {number}" and not tab.is_visible(apology)
+  } else {
     expect cover(tab).starts_with("Apprentice’s piece") and tab.is_visible(apology)
   }
 }

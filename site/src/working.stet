@@ -20,6 +20,7 @@ pub view Working() {
       }
     </Pillow>
   </div>
+
   // Until Begin the bars are empty, and their place is in view whenever Begin is.
   if play.is_link_damaged {
     <p class="apology" role="alert">"That link doesn’t name a piece, so here’s a new one."</p>
