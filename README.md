@@ -44,6 +44,9 @@ functions, and all that it draws from their answers, is only tested.
 - That the page then hides the gold is only tested. No thread is colored until the last answer,
   however the game is held, and two pieces that differ only in their gold have the same words and
   poses once the bobbins move.
+- The gold has faded from the bobbin, its glow and its thread before anything moves. `test/fade.mjs`
+  checks that in `apprentice-42`: at the first frame in which a bobbin has moved, every part of E has
+  the same styles as the others.
 
 **Your answer is the bobbin that you point to.**
 - Proved, in `game.stet`: a pause records the place that it's given, and no answer changes later.
@@ -101,8 +104,11 @@ order is checked at run time.
 
 The pattern maker, the replay, holding, the keys and the phone layout are only tested. For sound,
 just the switch is tested. No test covers holding when the window loses the focus but stays in view.
-The tests know a thread's color by its label, so none checks the colors in the style sheets, or that
-the gold's fade (0.8 s) ends before the bobbins move (1.2 s).
+The tests know a thread's color by its label, so none checks the colors in the style sheets.
+
+A page test can't see styles or the window's focus, so the scripts in `test/` open the built site in
+headless Chromium. They read the styles that it has worked out, and not its pixels, in one size of
+window. The page runs on their clock, which moves frames, timers and fades together, 20 ms at a time.
 
 ## Smaller rules
 
