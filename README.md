@@ -58,6 +58,9 @@ functions, and all that it draws from their answers, is only tested.
   Pink goes only on a thread that you watched, up to the slip, or that you chose, from the slip on.
   Neither length is left out, and both include the slip's row. Where you kept to a wrong thread, it
   runs for the whole stretch.
+- Gold, pink and plain thread are shown in those three colors. The page tests know a thread's color
+  by its label. `test/colors.mjs` checks each label's exact color in one game: on the pillow, and in
+  the lace, the loupes, the legend and a replay. It wouldn't notice something drawn over them.
 
 **A replay never has two pink bobbins, apart from a fade. If it ends with one, you chose that one.**
 - Until halfway through the slip's row, the pink bobbin is the one that you watched, or none if that
@@ -104,7 +107,6 @@ order is checked at run time.
 
 The pattern maker, the replay, holding, the keys and the phone layout are only tested. For sound,
 just the switch is tested. No test covers holding when the window loses the focus but stays in view.
-The tests know a thread's color by its label, so none checks the colors in the style sheets.
 
 A page test can't see styles or the window's focus, so the scripts in `test/` open the built site in
 headless Chromium. They read the styles that it has worked out, and not its pixels, in one size of
