@@ -14,7 +14,7 @@ tried in Chromium.
 
     stet run --watch                  # serves the page, and needs Node 22.15 or later
     stet prove --thorough
-    stet test --thorough --scripts
+    stet test --thorough --scripts    # needs Chromium
 
 ## The rules that it keeps
 
@@ -106,11 +106,13 @@ and that nothing panics is only tested. That a new piece has its gold on the pil
 order is checked at run time.
 
 The pattern maker, the replay, holding, the keys and the phone layout are only tested. For sound,
-just the switch is tested. No test covers holding when the window loses the focus but stays in view.
+just the switch is tested.
 
 A page test can't see styles or the window's focus, so the scripts in `test/` open the built site in
 headless Chromium. They read the styles that it has worked out, and not its pixels, in one size of
 window. The page runs on their clock, which moves frames, timers and fades together, 20 ms at a time.
+`test/focus.mjs` checks that losing the focus holds the bobbins while the window stays in view. There
+a frame takes the focus, which gives the window a real `blur`. Switching to another app isn't tried.
 
 ## Smaller rules
 
@@ -121,8 +123,8 @@ window. The page runs on their clock, which moves frames, timers and fades toget
   crossing to blame" where a switch from the gold would fit, as for A and then G in `apprentice-42`.
 - About six rows of plain lace show below the cloth, since seeing the lace form is part of the
   pleasure.
-- The bobbins are also held if you leave the window or open the help. After any hold, they wait at
-  least 0.7 s before they move.
+- The bobbins are also held if you leave the window, even if it stays in view, or open the help.
+  After any hold, they wait at least 0.7 s before they move.
 - A bobbin's letter can be typed in either case.
 - Tooltips are off during a stretch, since one would take the Escape that holds the bobbins.
 - Choosing another level gives up the game that's under way. So does a reload.
