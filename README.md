@@ -69,7 +69,8 @@ functions, and all that it draws from their answers, is only tested.
 - No loose end before the first row is pink. After the last, only your last answer's is, and only if
   that verdict is a slip or "Still astray".
 - Proved, in `dye.stet`: the thread that your eye is on changes as above, and no other thread's end
-  is pink. At a pause, a thread's end is pink just when you chose it and the verdict is one of those two.
+  is pink. Once a stretch's last row is done, a thread's end is pink just when you chose it and the
+  verdict is one of those two.
 - That a replay, the lace and the loupes ask about the right moment is only tested, and so are the
   loose ends before the first row. `auditing.tests` moves each replay's slider both ways and reads
   every loose end, in seven games that end in every verdict.
@@ -108,11 +109,12 @@ order is checked at run time.
 The pattern maker, the replay, holding, the keys and the phone layout are only tested. For sound,
 just the switch is tested.
 
-A page test can't see styles or the window's focus, so the scripts in `test/` open the built site in
-headless Chromium. They read the styles that it has worked out, and not its pixels, in one size of
-window. The page runs on their clock, which moves frames, timers and fades together, 20 ms at a time.
-`test/focus.mjs` checks that losing the focus holds the bobbins while the window stays in view. There
-a frame takes the focus, which gives the window a real `blur`. Switching to another app isn't tried.
+A page test can't see colors, fades or the window's focus, so the scripts in `test/` open the built
+site in headless Chromium. They read the styles that it has worked out, and not its pixels, in one
+size of window. The page runs on their clock, which moves frames, timers and fades together, 20 ms at
+a time. `test/focus.mjs` checks that losing the focus holds the bobbins while the window stays in
+view. There an iframe takes the focus, which gives the window a real `blur`. Switching to another app
+isn't tried.
 
 ## Smaller rules
 
@@ -146,4 +148,4 @@ It's in `site/src`, with each file's tests and styles beside it.
 It uses Stet's look, icons, dialog, toasts, tooltips, shortcuts and extra/zoomable. It leaves out
 widgets/tabs for the levels, since there an arrow key selects a tab, which would end a game. The help
 names its keys in a sentence, since the shortcuts' sheet would have a line for every bobbin. A
-damaged link's sentence isn't a toast, since on a phone that would lie over Begin.
+damaged link's sentence isn't a toast, since on a phone that could lie over Begin.

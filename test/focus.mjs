@@ -4,7 +4,7 @@ import assert from "node:assert/strict";
 
 import { withTab } from "./support/chromium.mjs";
 
-// Headless Chromium lets all of its windows have the focus, so a frame takes it instead.
+// Headless Chromium lets all of its windows have the focus, so an iframe takes it instead.
 async function loseFocus() {
   let isLost = false;
   addEventListener("blur", () => (isLost = true), { once: true });
