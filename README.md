@@ -9,6 +9,9 @@ thread that you followed instead, and the crossing at which your eye most likely
 watch that crossing again in slow motion, or copy a link that gives a friend the same piece. There
 are three levels, of 8, 12 and 16 bobbins.
 
+The **Sample book** keeps your newest 100 finished games, opens their reviews again, and shows how
+you're doing. It never leaves this browser.
+
 The page is HTML and SVG, written in Stet. Stet's pages are experimental, and this one has only been
 tried in Chromium.
 
@@ -116,6 +119,29 @@ a time. `test/focus.mjs` checks that losing the focus holds the bobbins while th
 view. There an iframe takes the focus, which gives the window a real `blur`. Switching to another app
 isn't tried.
 
+## The sample book
+
+- A game goes in at its last answer, and one that's given up doesn't. The book has the newest 100
+  from all of this browser's tabs and visits. "Newest" goes by the order in which they were finished,
+  whatever the clock said. A game's date is the local one when it was finished, and stays that.
+- If the book already had a game of that level and number, the new one is a "Repeat" for good, even
+  if it pushes that game out. The rest are first tries.
+- A page has twelve games, newest first. The left and right arrows, Home and End turn the pages.
+  Choosing a game opens its review, and the level, the address and the review's buttons then mean
+  that piece. That gives up any game that's under way.
+- Only first tries count in the figures. Each level totals its newest ten, and the ten before those.
+  A *clear slip* is one that only one crossing fits, and those are counted over the whole book. A
+  line with nothing to count is left out.
+- Opening the book holds the bobbins, and its keys don't reach the game. From Begin until the last
+  answer, games of the piece that this tab is playing have no picture and can't be opened. That goes
+  for another number that happens to have the very same crossings too, as `apprentice-96` and
+  `apprentice-100` do, since the gold could be traced on its picture.
+- An address with no `piece` opens a new piece at the level of the newest game, or else Apprentice.
+- If the browser won't save a game, its review says so, and the book stays as it was.
+- A saved game that's damaged is left out and counted. It takes none of the 100 places, makes nothing
+  a repeat, and stays until the book is emptied.
+- "Empty the book" asks first, and leaves the sound choice and the game on screen alone.
+
 ## Smaller rules
 
 - You learn nothing until the end, so your eye is taken to go on from the bobbin that you chose.
@@ -128,9 +154,13 @@ isn't tried.
 - The bobbins are also held if you leave the window, even if it stays in view, or open the help.
   After any hold, they wait at least 0.7 s before they move.
 - A bobbin's letter can be typed in either case.
+- At a pause, if the bobbins' heads are under 44 px apart, their letters are also offered as buttons
+  of at least 44 px each way, so long as all of them fit in the window below the question.
+- The finished lace has its loose ends lettered by place, at both ends, and each pause's line names
+  the row that it follows.
 - Tooltips are off during a stretch, since one would take the Escape that holds the bobbins.
 - Choosing another level gives up the game that's under way. So does a reload.
-- Sound is off at first. That choice is all that the page saves.
+- Sound is off at first. That choice and the sample book are all that the page saves.
 - The bobbins move even if the device asks for reduced motion, since that's the game.
 
 ## The code
