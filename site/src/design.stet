@@ -1,5 +1,6 @@
 // Makes up a piece of lace. It's worked in *courses*, each a line of stitches across the pillow. A
 // stitch joins two pairs, and every other course is shifted by a pair, as bricks are in a wall.
+import json { Json }
 import random
 
 import ./level { Level }
@@ -12,6 +13,7 @@ pub type Number = Int where 1 <= it <= highest_number
 
 // The same design always gives the same piece, so it can be tried again or sent to a friend.
 pub data Design { level: Level, number: Number }
+Design is Json
 
 const course_turns: List<Turn> = [:cross, :twist, :cross, :twist, :twist]
 const courses_in_motif = 6
