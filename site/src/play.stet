@@ -6,6 +6,7 @@ import ./game { Game }
 import ./lace { Lace }
 import ./level { Level }
 import ./link { code_of, design_of }
+import ./shelf
 
 // After a stall, the bobbins go on from about where they were last seen.
 const longest_frame_millis = 50
@@ -13,7 +14,7 @@ const longest_frame_millis = 50
 // After a hold, the player needs at least this long to find their bobbin again.
 const finding_millis = 700
 
-pub var design = design_of(router.query("piece") else "") else fresh_design(:apprentice)
+pub var design = first_design()
 pub live piece = @design.piece()
 pub live lace = Lace(@piece.pattern)
 pub var game = Game(@piece)
@@ -21,6 +22,16 @@ pub var is_held = false
 
 // The page was opened by a link that names no piece, and the player hasn't yet gone on from there.
 pub var is_link_damaged = router.query("piece") is some(code) and design_of(code) is none
+
+// The game on screen is finished, and the browser wouldn't save it.
+pub var is_unsaved = false
+
+fn first_design() -> Design {
+  match router.query("piece") {
+    some(code) => design_of(code) else fresh_design(:apprentice)
+    none => fresh_design(shelf.book.entries.first()?.kept.design.level else :apprentice)
+  }
+}
 
 fn fresh_design(level: Level) -> Design {
   Design { level, number: 1 + Random.below(highest_number) }
@@ -36,6 +47,7 @@ pub fn start_new(level: Level) {
 pub fn start_again() {
   @game = Game(@piece)
   @is_held = false
+  @is_unsaved = false
 }
 
 pub fn begin() {
@@ -45,7 +57,12 @@ pub fn begin() {
 
 pub fn hold() { @is_held = @game.is_running() }
 pub fn carry_on() { @is_held = false }
-pub fn point_to(place: Int) { @game.point_to(place) }
+
+pub fn point_to(place: Int) {
+  if @game.phase != :asking { return }
+  @game.point_to(place)
+  if @game.phase == :finished { @is_unsaved = not shelf.keep(@design, @game.answers) }
+}
 
 task work {
   run while @game.is_running() and not @is_held

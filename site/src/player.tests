@@ -67,9 +67,13 @@ pub fn answer(tab: BrowserTab, letter: Str) {
 // Plays a whole game, and waits until its review takes clicks.
 pub fn played(code: Str, answers: [Str]) -> BrowserTab {
   tab = open_tab("/?piece={code}")
+  play_through(tab, answers)
+  tab
+}
+
+pub fn play_through(tab: BrowserTab, answers: [Str]) {
   tab.set_frame_rate(20)
   tab.click("Begin")
   for letter in answers { answer(tab, letter) }
   wait(1s)
-  tab
 }

@@ -1,5 +1,6 @@
 .summary { display: flex; flex-wrap: wrap; align-items: center; justify-content: space-between; gap: 0.75rem }
 .headline { outline: none }
+.unsaved { margin: 0; padding: 0.6rem 0.9rem; border-radius: 0.6rem; background: var(--madder) }
 
 /* The words wait for the cloth to start moving. */
 .summary, .findings { animation: appear 0.5s 0.6s backwards }

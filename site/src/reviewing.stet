@@ -25,6 +25,11 @@ pub view Reviewing() {
   }
 
   <Summary findings={@findings} is_ready={@is_ready}/>
+  if play.is_unsaved {
+    <p class="unsaved" role="alert">
+      "This game wasn’t saved in your sample book. The browser’s storage may be full or turned off."
+    </p>
+  }
   <FinishedLace lace={play.lace} findings={@findings} dyed={@dyed} last_followed={@last_followed}/>
   <Legend/>
   <ol class="findings" inert={not @is_ready}>

@@ -1,0 +1,88 @@
+import test_tabs { BrowserTab, css, open_tab, role, wait }
+
+import ./player { answer, heading, play_through, played, wait_for_pause }
+import ./stocking { hundred_games, saved_text, stocked }
+
+with test_tabs
+
+fn saved(tab: BrowserTab) -> List<Text> {
+  tab.stored_keys(:unsent).filter_map(id => tab.stored(:unsent, id)).sorted()
+}
+
+test "a game is saved once, at its last answer" {
+  tab = stocked("/?piece=apprentice-42", [])
+  play_through(tab, ["A", "E"])
+  wait_for_pause(tab)
+  expect saved(tab).is_empty()
+  for _ in 0..2 {
+    tab.press("c")
+    expect saved(tab) == [saved_text(1, "apprentice-42 AEC")]
+  }
+
+  expect tab.count(role(:alert)) == 0
+  tab.reload()
+  expect saved(tab) == [saved_text(1, "apprentice-42 AEC")]
+}
+
+test "a game that's given up isn't saved" {
+  tab = played("apprentice-42", ["A", "E"])
+  wait_for_pause(tab)
+  if each(true, false) { tab.reload() } else { tab.click("Lacemaker") }
+  expect saved(tab).is_empty()
+}
+
+test "two tabs that finish in the same instant both keep their games" {
+  tabs = [played("apprentice-6", ["E", "D"]), played("apprentice-6", ["B", "G"])]
+  for tab in tabs { wait_for_pause(tab) }
+  for tab in tabs { tab.press("c") }
+  expect saved(tabs[0])
+    == [saved_text(1, "apprentice-6 EDC"), saved_text(2, "apprentice-6 BGC repeat")]
+}
+
+test "a game follows one that its tab never heard of" {
+  tab = open_tab("/?piece=apprentice-6")
+  unheard = saved_text(1, "apprentice-6 EDF")
+  tab.store(:unsent, "book/unheard", unheard, is_heard: false)
+  play_through(tab, ["B", "G", "C"])
+  expect saved(tab) == [unheard, saved_text(2, "apprentice-6 BGC repeat")]
+}
+
+test "a full book loses its oldest game to a new one, and a damaged one takes no place" {
+  tab = stocked("/?piece=apprentice-6", hundred_games() + ["apprentice-0 AAA"])
+  before = saved(tab)
+  play_through(tab, ["E", "D", "F"])
+  after = saved(tab)
+  expect before.filter(it => not after.has(it)) == [saved_text(1, "apprentice-42 AEC")]
+  expect after.filter(it => not before.has(it)) == [saved_text(101, "apprentice-6 EDF")]
+}
+
+test "a game that can't be saved has its review, says so, and pushes nothing out" {
+  tab = stocked("/?piece=apprentice-42", hundred_games())
+  before = saved(tab)
+  tab.set_storage_full(true)
+  play_through(tab, ["A", "E", "C"])
+  expect heading(tab) == "You lost the gold before pause 1." and tab.count(css(".finding")) == 3
+  wait(1m)
+  expect tab.has_text(role(:alert), "This game wasn’t saved") and saved(tab) == before
+
+  tab.set_storage_full(false)
+  tab.click("Same piece again")
+  play_through(tab, ["H", "C", "C"])
+  expect tab.count(role(:alert)) == 0
+  expect saved(tab).filter(it => not before.has(it))
+    == [saved_text(101, "apprentice-42 HCC repeat")]
+}
+
+test "an address with no piece opens the newest game's level, and links work as they did" {
+  (address, name, apologies) = each(
+    ("/", "Virtuoso’s piece", 0),
+    ("/?from=mail", "Virtuoso’s piece", 0),
+    ("/?piece=lacemaker-7", "Lacemaker’s piece no. 7", 0),
+    ("/?piece=virtuoso-42.", "Apprentice’s piece", 1),
+    ("/?piece=", "Apprentice’s piece", 1),
+  )
+  tab = stocked(address, ["lacemaker-1 AAAA", "virtuoso-42 BGEGC", "lacemaker-0 AAAA"])
+  cover = tab.texts(css(".cover text"))[0]
+  expect cover.starts_with(name) and cover != "Virtuoso’s piece no. 42"
+  expect tab.count(role(:alert)) == apologies and tab.is_visible("Begin")
+}
