@@ -4,6 +4,7 @@ import widgets/tooltips
 import ./bobbin { BobbinPaints }
 import ./help { Help }
 import ./keys
+import ./leafing { SampleBook }
 import ./level { Level }
 import ./play
 import ./reviewing { Reviewing }
@@ -16,6 +17,7 @@ view Page() {
     <header>
       <h1>"Follow the " <em>"Gold"</em> " Bobbin"</h1>
       <Levels/>
+      <SampleBook/>
       <SoundSwitch/>
       <Help/>
     </header>

@@ -39,6 +39,15 @@ pub fn Game.new(take piece: Piece) -> Game {
 
 pub fn Game.is_running(self) -> Bool { @phase is :settling | :working }
 
+// Whether seeing this piece's lace could give the game away. Another number may have the very same
+// crossings, and the gold could be traced on those, so this goes by the pattern.
+pub fn Game.must_hide(self, piece: Piece) -> Bool {
+  spec is_under_way = @phase != :showing and @answers.size < @piece.pauses.size
+  claim result == (is_under_way and piece.pattern == @piece.pattern)
+
+  @phase is :settling | :working | :asking and piece.pattern == @piece.pattern
+}
+
 pub fn Game.millis_left_to_settle(self) -> Int {
   if @phase == :settling { settling_millis - @elapsed } else { 0 }
 }

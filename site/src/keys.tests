@@ -19,7 +19,7 @@ test "one Escape holds and the next carries on, wherever the pointer or the focu
   tab.set_frame_rate(20)
   tab.click("Begin")
   wait(1500ms)
-  buttons = ["Apprentice", "Lacemaker", "Virtuoso", "Sound", "How to play", "Hold"]
+  buttons = ["Apprentice", "Lacemaker", "Virtuoso", "Sample book", "Sound", "How to play", "Hold"]
   expect tab.count(css("button")) == buttons.size
   is_pointer = each(true, false)
   for button in buttons {

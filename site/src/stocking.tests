@@ -25,3 +25,7 @@ pub fn hundred_games() -> List<Text> {
   for number in 1..=98 { games.push("virtuoso-{number} BGEGC") }
   games
 }
+
+pub const four_games: List<Text> = [
+  "apprentice-42 AEC", "apprentice-42 HCC repeat", "apprentice-6 EDF", "virtuoso-42 BGEGC",
+]

@@ -1,8 +1,15 @@
-// Puts the review into words. Rows and pauses are counted from 1 for the player.
+// Puts the review and the book into words. Rows and pauses are counted from 1 for the player.
+import time { Date }
+
 import ./blame { Suspect }
+import ./design { Design }
 import ./fan { letter }
 import ./pattern { Pattern }
 import ./review { Finding }
+
+pub fn piece_name(design: Design) -> Text { "{design.level.title}’s piece no. {design.number}" }
+
+pub fn date(day: Date) -> Text { "{day.day} {time.month_names[day.month - 1][..3]} {day.year}" }
 
 pub fn headline(findings: [Finding]) -> Text {
   lost =

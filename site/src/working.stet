@@ -3,6 +3,7 @@ import ./fan { letter, resting_pose }
 import ./pillow { Cover, Pillow }
 import ./play
 import ./dye { Dyed, gilded }
+import ./wording
 
 pub view Working() {
   // Once the game has begun, nothing that's drawn says which thread is gold.
@@ -11,7 +12,7 @@ pub view Working() {
   <div class="stage">
     (row, share) = play.game.moment()
     <Pillow lace={play.lace} row={row} share={share} dyed={@dyed}>
-      <Cover label="{play.design.level.title}’s piece no. {play.design.number}"/>
+      <Cover label={wording.piece_name(play.design)}/>
       if play.game.phase == :asking {
         for place in 0..play.lace.bobbins { <Choice place={place}/> }
       }

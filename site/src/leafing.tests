@@ -1,0 +1,112 @@
+import clock { FakeClock }
+import test_tabs { BrowserTab, css, open_blank_tab, open_tab, role, wait }
+
+import ./player { answer, bobbin_order, heading, play_through, played, wait_for_pause }
+import ./stocking { four_games, saved_text, stocked }
+
+with test_tabs
+
+const blank = "No lace yet. Finish a piece, and it will be kept here."
+
+fn games(tab: BrowserTab) -> List<Text> { tab.texts(css(".swatch")) }
+
+// It's 20:00 UTC on 7 January, which is early on the 8th in Tokyo.
+test "a new book keeps a game, with its local date"
+    with Clock = FakeClock { ms: 1_799_352_000_000 } {
+  tab = open_blank_tab()
+  tab.set_time_zone("Asia/Tokyo")
+  tab.visit("/?piece=apprentice-42")
+  tab.click("Sample book")
+  expect tab.is_visible(blank) and games(tab).is_empty()
+  tab.click("Close")
+
+  play_through(tab, ["A", "E", "C"])
+  tab.reload()
+  tab.click("Sample book")
+  expect games(tab) == ["Apprentice’s piece no. 42 8 Jan 2027 0 of 3 right"]
+  expect not tab.is_visible(blank)
+}
+
+test "the book lists the games that were played, newest first, and marks a repeat" {
+  set_time_limit(120s)
+  tab = played("apprentice-42", ["A", "E", "C"])
+  tab.click("Same piece again")
+  play_through(tab, ["H", "C", "C"])
+  tab.visit("/?piece=apprentice-6")
+  play_through(tab, ["E", "D", "F"])
+  tab.visit("/?piece=virtuoso-42")
+  play_through(tab, ["B", "G", "E", "G", "C"])
+  tab.click("Sample book")
+  expect games(tab) == [
+    "Virtuoso’s piece no. 42 1 Mar 2027 1 of 5 right",
+    "Apprentice’s piece no. 6 1 Mar 2027 0 of 3 right",
+    "Apprentice’s piece no. 42 1 Mar 2027 Repeat 2 of 3 right",
+    "Apprentice’s piece no. 42 1 Mar 2027 0 of 3 right",
+  ]
+}
+
+test "the book holds the bobbins, and keeps its keys from the game" {
+  tab = stocked("/?piece=apprentice-42", four_games)
+  tab.click("Begin")
+  wait(3s)
+  tab.click("Sample book")
+  order = bobbin_order(tab)
+  wait(1m)
+  tab.press("escape")
+  wait(1m)
+  expect games(tab).is_empty() and heading(tab) == "The bobbins are held."
+  expect bobbin_order(tab) == order
+
+  tab.click("Carry on")
+  wait_for_pause(tab)
+  tab.click("Sample book")
+  tab.press("h")
+  tab.press("escape")
+  expect tab.texts(css(".pause")) == ["?", "?", "?"]
+  tab.press("h")
+  expect tab.texts(css(".pause")) == ["H", "?", "?"]
+}
+
+test "two tabs see each other's games without a reload, even in a book that's open" {
+  set_time_limit(120s)
+  (first, second) = (played("apprentice-6", []), played("apprentice-6", []))
+  for (tab, answers) in [(first, ["E", "D", "F"]), (second, ["B", "G", "C"])] {
+    for letter in answers { answer(tab, letter) }
+    tab.click("Sample book")
+  }
+
+  for tab in [first, second] {
+    expect games(tab) == [
+      "Apprentice’s piece no. 6 1 Mar 2027 Repeat 3 of 3 right",
+      "Apprentice’s piece no. 6 1 Mar 2027 0 of 3 right",
+    ]
+  }
+}
+
+test "the book opens with a game that its tab never heard of" {
+  tab = open_tab("/")
+  tab.store(:unsent, "book/unheard", saved_text(1, "apprentice-6 EDF"), is_heard: false)
+  tab.click("Sample book")
+  expect games(tab).size == 1
+}
+
+test "damaged games are counted and left out, and a full browser loses none of the rest" {
+  set_time_limit(120s)
+  tab = stocked("/?piece=apprentice-42", [
+    "apprentice-6 EDF", "apprentice-0 AAA", "apprentice-42 AE", "apprentice-42 AIC",
+  ])
+  good = "Apprentice’s piece no. 6 1 Mar 2027 0 of 3 right"
+  tab.click("Sample book")
+  expect games(tab) == [good] and tab.is_visible("The book couldn’t read 3 saved games.")
+  tab.click("Close")
+
+  play_through(tab, ["A", "E", "C"])
+  tab.set_storage_full(true)
+  tab.click("New piece")
+  play_through(tab, ["A", "A", "A"])
+  expect tab.count(css(".finding")) == 3 and tab.has_text(role(:alert), "wasn’t saved")
+  tab.reload()
+  tab.click("Sample book")
+  expect games(tab) == ["Apprentice’s piece no. 42 1 Mar 2027 0 of 3 right", good]
+  expect tab.is_visible("The book couldn’t read 3 saved games.")
+}
