@@ -22,7 +22,7 @@ view Page() {
       <Help/>
     </header>
     <main>
-      if play.game.phase == :finished { <Reviewing/> } else { <Working/> }
+      if play.game.phase == :finished { <Reviewing key={play.reopenings}/> } else { <Working/> }
     </main>
     <toasts.ToastList/>
     // A tooltip would take the Escape that's meant to hold the bobbins.

@@ -37,6 +37,15 @@ pub fn Game.new(take piece: Piece) -> Game {
   Game { piece }
 }
 
+// A game that was played before, as it stood after its last answer.
+pub fn Game.finished(take piece: Piece, take answers: List<Int>) -> Game {
+  require answers.size == piece.pauses.size
+  require answers.all(place => 0 <= place < piece.pattern.bobbins)
+  claim result.phase == :finished and result.answers == answers and identical(result.piece, piece)
+
+  Game { rows_done: piece.pattern.rows.size, piece, phase: :finished, answers }
+}
+
 pub fn Game.is_running(self) -> Bool { @phase is :settling | :working }
 
 // Whether seeing this piece's lace could give the game away. Another number may have the very same

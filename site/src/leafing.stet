@@ -2,6 +2,7 @@
 import icons { Icon }
 import widgets/dialog
 
+import ./book { Kept }
 import ./play
 import ./shelf
 import ./swatch { Swatch }
@@ -22,6 +23,12 @@ pub view SampleBook() {
 }
 
 view Pages(on.close) {
+  fn choose(kept: Kept) {
+    play.reopen(kept)
+    Window.scroll("html", 0, 0)
+    on.close()
+  }
+
   <dialog.Dialog class="book" aria-label="Your sample book" on.close={on.close()}>
     <header>
       <h2>"Your sample book"</h2>
@@ -39,7 +46,7 @@ view Pages(on.close) {
         <p class="blank velvet">"No lace yet. Finish a piece, and it will be kept here."</p>
       } else {
         <ol class="swatches">
-          for entry in shelf.book.entries { <li><Swatch kept={entry.kept}/></li> }
+          for entry in shelf.book.entries { <li><Swatch kept={entry.kept} on.choose={choose(entry.kept)}/></li> }
         </ol>
       }
       <div class="colophon">

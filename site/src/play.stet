@@ -1,6 +1,7 @@
 // The game that's on the page, and the clock that drives it.
 import router
 
+import ./book { Kept }
 import ./design { Design, highest_number }
 import ./game { Game }
 import ./lace { Lace }
@@ -26,6 +27,9 @@ pub var is_link_damaged = router.query("piece") is some(code) and design_of(code
 // The game on screen is finished, and the browser wouldn't save it.
 pub var is_unsaved = false
 
+// This changes whenever a game is opened from the book, so that its review starts afresh.
+pub var reopenings = 0
+
 fn first_design() -> Design {
   match router.query("piece") {
     some(code) => design_of(code) else fresh_design(:apprentice)
@@ -37,8 +41,16 @@ fn fresh_design(level: Level) -> Design {
   Design { level, number: 1 + Random.below(highest_number) }
 }
 
-pub fn start_new(level: Level) {
-  @design = fresh_design(level)
+pub fn start_new(level: Level) { start(fresh_design(level)) }
+
+pub fn reopen(kept: Kept) {
+  start(kept.design)
+  @game = Game.finished(@piece, kept.answers)
+  @reopenings += 1
+}
+
+fn start(chosen: Design) {
+  @design = chosen
   @is_link_damaged = false
   router.replace("?piece={code_of(@design)}")
   start_again()

@@ -16,7 +16,8 @@ pub view SoundSwitch() {
   task clack_after_each_row {
     restart on @rows_done
 
-    if @rows_done == 0 { return }
+    // A game that's opened from the book comes with its rows already done.
+    if @rows_done == 0 or play.game.phase == :finished { return }
     clack(if play.piece.pattern.rows[@rows_done - 1].turn == :cross { 620.0 } else { 840.0 })
   }
 

@@ -1,5 +1,5 @@
 // Puts games in a browser's storage, as earlier visits would have. It uses none of the page's code.
-import test_tabs { BrowserTab, open_tab }
+import test_tabs { BrowserTab, css, open_tab }
 
 // `game` is a piece and its answers, as in "apprentice-42 AEC" or "apprentice-42 HCC repeat".
 pub fn saved_text(serial: Int, game: Str) -> Text {
@@ -29,3 +29,6 @@ pub fn hundred_games() -> List<Text> {
 pub const four_games: List<Text> = [
   "apprentice-42 AEC", "apprentice-42 HCC repeat", "apprentice-6 EDF", "virtuoso-42 BGEGC",
 ]
+
+// The game that's this far down the book's open page, from 1.
+pub fn nth_game(nth: Int) -> Text { css(".swatches li:nth-child({nth}) .swatch") }

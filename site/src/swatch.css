@@ -1,4 +1,7 @@
 .swatch { display: grid; gap: 0.15rem; width: 100%; border-radius: 0.75rem; text-align: start }
+.swatch:focus-visible { outline-offset: 0.3rem }
+.swatch:disabled { opacity: 1 }
+@media (hover: hover) { .swatch:hover .velvet { box-shadow: 0 0 0 1px var(--gold) } }
 
 .swatch .picture { width: 100%; height: 6.5rem; margin-bottom: 0.25rem; padding: 0.5rem; border-radius: 0.75rem }
 

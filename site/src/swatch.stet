@@ -10,12 +10,12 @@ import ./review { review }
 import ./threads { Threads }
 import ./wording
 
-pub view Swatch(kept: Kept) {
+pub view Swatch(kept: Kept, on.choose) {
   live piece = kept.design.piece()
   live right = review(@piece, kept.answers).count(it => it.is_right())
   live is_covered = play.game.must_hide(@piece)
 
-  <div class="swatch">
+  <button class="plain swatch" disabled={@is_covered} on.click={on.choose()}>
     if @is_covered {
       <span class="picture covered">
         <Icon name={icons.eye_off}/>
@@ -32,7 +32,7 @@ pub view Swatch(kept: Kept) {
         "{@right} of {kept.answers.size} right"
       </span>
     </span>
-  </div>
+  </button>
 }
 
 // The lace lies on its side, as it does in a wide window's review.
