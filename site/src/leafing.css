@@ -9,15 +9,19 @@
   overflow: hidden;
 }
 
-header { display: flex; align-items: center; justify-content: space-between; margin: 0; padding: 0.6rem 0.6rem 0.6rem 1.25rem }
+header, nav { display: flex; align-items: center; justify-content: space-between; margin: 0 }
+header { padding: 0.6rem 0.6rem 0.6rem 1.25rem }
+nav { padding: 0.25rem 0.6rem; border-top: 1px solid var(--border) }
+nav span { color: var(--muted-foreground); font: italic 1rem var(--font-heading) }
 .book button { min-width: 44px; min-height: 44px }
 
 .leaf {
   display: grid;
   gap: 1rem;
   margin: 0;
-  padding: 0.25rem 1.25rem 1rem;
+  padding: 0.5rem 1.25rem 1rem;
   overflow-y: auto;
+  scroll-padding: 1rem;
   overscroll-behavior: contain;
   outline: none;
 }
@@ -34,6 +38,9 @@ p, li { margin: 0 }
   padding: 0;
   list-style: none;
 }
+
+li { animation: turn 0.25s }
+@keyframes turn { from { opacity: 0 } }
 
 .colophon { color: var(--muted-foreground); font-size: 0.85rem }
 

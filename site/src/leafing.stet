@@ -1,11 +1,15 @@
 // The sample book's button, and its pages.
 import icons { Icon }
 import widgets/dialog
+import widgets/list_keys
 
 import ./book { Kept }
 import ./play
 import ./shelf
 import ./swatch { Swatch }
+
+// Drawing a hundred laces at once would be slow.
+const games_on_page = 12
 
 pub view SampleBook() {
   var is_open = false
@@ -23,20 +27,50 @@ pub view SampleBook() {
 }
 
 view Pages(on.close) {
+  var turned_to = 0
+  live pages = max(shelf.book.entries.size.ceil_div(games_on_page), 1)
+
+  // Another tab may empty the book while it's open at a later page.
+  live page = min(@turned_to, @pages - 1)
+
+  fn turn_to(wanted: Int) {
+    if wanted == @page or not (0 <= wanted < @pages) { return }
+    @turned_to = wanted
+    Window.scroll("leaf", 0, 0)
+  }
+
+  fn press(event: KeyEvent) {
+    if event.alt or event.ctrl or event.meta { return }
+    match list_keys.move_for(event.key, :row) {
+      some(:previous) => turn_to(@page - 1)
+      some(:next) => turn_to(@page + 1)
+      some(:first) => turn_to(0)
+      some(:last) => turn_to(@pages - 1)
+      else => return
+    }
+
+    event.prevent_default()
+  }
+
   fn choose(kept: Kept) {
     play.reopen(kept)
     Window.scroll("html", 0, 0)
     on.close()
   }
 
-  <dialog.Dialog class="book" aria-label="Your sample book" on.close={on.close()}>
+  <dialog.Dialog
+    class="book"
+    aria-label="Your sample book"
+    on.close={on.close()}
+    on.keydown={press(event)}
+  >
     <header>
       <h2>"Your sample book"</h2>
       <button class="ghost icon" aria-label="Close" on.click={on.close()}>
         <Icon name={icons.x}/>
       </button>
     </header>
-    <div class="leaf" tabindex="-1" autofocus>
+    <div id="leaf" class="leaf" tabindex="-1" autofocus>
       if shelf.book.unreadable > 0 {
         <p class="unreadable">
           "The book couldn’t read {shelf.book.unreadable.with_noun("saved game", "saved games")}."
@@ -45,13 +79,34 @@ view Pages(on.close) {
       if shelf.book.entries.is_empty() {
         <p class="blank velvet">"No lace yet. Finish a piece, and it will be kept here."</p>
       } else {
-        <ol class="swatches">
-          for entry in shelf.book.entries { <li><Swatch kept={entry.kept} on.choose={choose(entry.kept)}/></li> }
+        from = @page * games_on_page
+        <ol class="swatches" start={from + 1}>
+          for entry in shelf.book.entries[
+            from..min(from + games_on_page, shelf.book.entries.size)
+          ] {
+            <li><Swatch kept={entry.kept} on.choose={choose(entry.kept)}/></li>
+          }
         </ol>
       }
       <div class="colophon">
         <p>"The book keeps your newest 100 games, and never leaves this browser."</p>
       </div>
     </div>
+    if @pages > 1 {
+      <Turner page={@page} pages={@pages} on.turn={turn_to(value)}/>
+    }
   </dialog.Dialog>
+}
+
+// The buttons aren't `disabled` at the ends, since the one that was pressed would lose the focus.
+view Turner(page: Int, pages: Int, on.turn: Int) {
+  <nav aria-label="Pages">
+    <button class="ghost" aria-disabled={page == 0} on.click={on.turn(page - 1)}>
+      <Icon name={icons.arrow_left}/>"Newer"
+    </button>
+    <span role="status">"Page {page + 1} of {pages}"</span>
+    <button class="ghost" aria-disabled={page == pages - 1} on.click={on.turn(page + 1)}>
+      "Older"<Icon name={icons.arrow_right}/>
+    </button>
+  </nav>
 }

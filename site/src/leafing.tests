@@ -2,7 +2,7 @@ import clock { FakeClock }
 import test_tabs { BrowserTab, css, open_blank_tab, open_tab, role, wait }
 
 import ./player { answer, bobbin_order, heading, play_through, played, wait_for_pause }
-import ./stocking { four_games, saved_text, stocked }
+import ./stocking { four_games, hundred_games, nth_game, saved_text, stocked }
 
 with test_tabs
 
@@ -109,4 +109,59 @@ test "damaged games are counted and left out, and a full browser loses none of t
   tab.click("Sample book")
   expect games(tab) == ["Apprentice’s piece no. 42 1 Mar 2027 0 of 3 right", good]
   expect tab.is_visible("The book couldn’t read 3 saved games.")
+}
+
+test "every game of a full book can be reached, and its oldest is still a repeat" {
+  set_time_limit(120s)
+  tab = stocked("/?piece=virtuoso-99", hundred_games())
+  play_through(tab, ["A", "A", "A", "A", "A"])
+  tab.click("Sample book")
+  var seen = List<Text>()
+  for page in 1..=9 {
+    if page > 1 { tab.click("Older") }
+    expect tab.is_visible("Page {page} of 9")
+    seen.append(games(tab))
+  }
+
+  expect seen.size == 100 and tab.is_disabled("Older")
+  for i in 0..99 { expect seen[i].starts_with("Virtuoso’s piece no. {99 - i} ") }
+  expect seen[99] == "Apprentice’s piece no. 42 1 Mar 2027 Repeat 2 of 3 right"
+  tab.click("Newer")
+  expect games(tab) == seen[84..96]
+}
+
+fn thirty_games() -> List<Text> { List.filled_by(30, i => "apprentice-{i + 1} AAA") }
+
+test "the keyboard opens the book, turns its pages and chooses a game" {
+  set_time_limit(120s)
+  tab = stocked("/", thirty_games())
+  tab.press_in("Sample book", "enter")
+  for (key, page) in [("left", 1), ("end", 3), ("right", 3), ("left", 2), ("home", 1)] {
+    tab.press(key)
+    expect tab.is_visible("Page {page} of 3")
+  }
+
+  // The keys go on working once the game that had the focus has gone.
+  tab.press_in(nth_game(5), "right")
+  for key in ["right", "tab", "tab", "enter"] { tab.press(key) }
+  expect tab.address() == "/?piece=apprentice-5"
+}
+
+test "the book fits a phone, where a turned page starts at its top" {
+  set_time_limit(120s)
+  (width, height) = each((320, 480), (390, 800), (667, 300))
+  tab = stocked("/", thirty_games())
+  tab.resize(width, height)
+  expect not tab.overflows_horizontally(css("html"))
+  tab.tap("Sample book")
+  tab.focus(nth_game(12))
+  for box in ["Close", "Newer", "Older"].map(name => tab.bounding_box(name)) {
+    expect box.y >= 0.0 and box.y + box.height <= F64(height) and box.x + box.width <= F64(width)
+  }
+
+  tab.tap("Older")
+  expect tab.bounding_box(nth_game(1)).y >= tab.bounding_box(css(".leaf")).y
+  expect not tab.overflows_horizontally(css(".leaf"))
+  tab.tap(nth_game(12))
+  expect tab.address() == "/?piece=apprentice-7"
 }
