@@ -3,6 +3,7 @@ import json { Json }
 import time { Date }
 
 import ./design { Design }
+import ./review { Finding, review }
 
 const most_games = 100
 
@@ -17,6 +18,9 @@ pub data Kept { serial: Serial, design: Design, answers: List<Int>, day: Date, i
     and answers.all(place => 0 <= place < design.level.bobbins)
 
 Kept is Json { is_saved = true }
+
+pub fn Kept.findings(self) -> List<Finding> { review(@design.piece(), @answers) }
+pub fn Kept.right(self) -> Int { @findings().count(it => it.is_right()) }
 
 // A text from the browser's storage, and the game that it was read as. `id` is its key there.
 pub data Stored { id: Text, text: Text }

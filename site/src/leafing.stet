@@ -6,6 +6,7 @@ import widgets/list_keys
 import ./book { Kept }
 import ./play
 import ./shelf
+import ./standing { Standing }
 import ./swatch { Swatch }
 
 // Drawing a hundred laces at once would be slow.
@@ -79,6 +80,7 @@ view Pages(on.close) {
       if shelf.book.entries.is_empty() {
         <p class="blank velvet">"No lace yet. Finish a piece, and it will be kept here."</p>
       } else {
+        <Standing entries={shelf.book.entries}/>
         from = @page * games_on_page
         <ol class="swatches" start={from + 1}>
           for entry in shelf.book.entries[

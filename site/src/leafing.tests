@@ -2,7 +2,7 @@ import clock { FakeClock }
 import test_tabs { BrowserTab, css, open_blank_tab, open_tab, role, wait }
 
 import ./player { answer, bobbin_order, heading, play_through, played, wait_for_pause }
-import ./stocking { four_games, hundred_games, nth_game, saved_text, stocked }
+import ./stocking { four_games, hundred_games, nth_game, saved_text, standing, stocked }
 
 with test_tabs
 
@@ -76,6 +76,7 @@ test "two tabs see each other's games without a reload, even in a book that's op
   }
 
   for tab in [first, second] {
+    expect standing(tab)[..2] == ["Apprentice", "Last 1: 0 of 3 right"]
     expect games(tab) == [
       "Apprentice’s piece no. 6 1 Mar 2027 Repeat 3 of 3 right",
       "Apprentice’s piece no. 6 1 Mar 2027 0 of 3 right",
@@ -116,6 +117,7 @@ test "every game of a full book can be reached, and its oldest is still a repeat
   tab = stocked("/?piece=virtuoso-99", hundred_games())
   play_through(tab, ["A", "A", "A", "A", "A"])
   tab.click("Sample book")
+  expect standing(tab).has("Virtuoso") and not standing(tab).has("Apprentice")
   var seen = List<Text>()
   for page in 1..=9 {
     if page > 1 { tab.click("Older") }

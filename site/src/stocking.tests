@@ -32,3 +32,8 @@ pub const four_games: List<Text> = [
 
 // The game that's this far down the book's open page, from 1.
 pub fn nth_game(nth: Int) -> Text { css(".swatches li:nth-child({nth}) .swatch") }
+
+// The open book's figures, with the names of their levels.
+pub fn standing(tab: BrowserTab) -> List<Text> {
+  tab.texts(css(".standing dt, .standing dd, .standing p"))
+}

@@ -6,13 +6,12 @@ import ./dye { gilded }
 import ./lace { Lace }
 import ./piece { Piece }
 import ./play
-import ./review { review }
 import ./threads { Threads }
 import ./wording
 
 pub view Swatch(kept: Kept, on.choose) {
   live piece = kept.design.piece()
-  live right = review(@piece, kept.answers).count(it => it.is_right())
+  live right = kept.right()
   live is_covered = play.game.must_hide(@piece)
 
   <button class="plain swatch" disabled={@is_covered} on.click={on.choose()}>
