@@ -1,3 +1,4 @@
+import widgets/dialog
 import widgets/toasts
 import widgets/tooltips
 
@@ -24,6 +25,7 @@ view Page() {
     <main>
       if play.game.phase == :finished { <Reviewing key={play.reopenings}/> } else { <Working/> }
     </main>
+    <dialog.ConfirmDialog/>
     <toasts.ToastList/>
     // A tooltip would take the Escape that's meant to hold the bobbins.
     if not play.game.is_running() { <tooltips.Tooltips/> }

@@ -42,7 +42,9 @@ p, li { margin: 0 }
 li { animation: turn 0.25s }
 @keyframes turn { from { opacity: 0 } }
 
-.colophon { color: var(--muted-foreground); font-size: 0.85rem }
+.colophon { display: flex; align-items: center; justify-content: space-between; gap: 1rem; font-size: 0.85rem }
+.colophon p { color: var(--muted-foreground) }
+.colophon button { flex: none; border: 1px solid var(--border) }
 
 /* Its name goes on two lines, so that the page's header needs no more rows. */
 @media (max-width: 58rem) {

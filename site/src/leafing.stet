@@ -92,12 +92,30 @@ view Pages(on.close) {
       }
       <div class="colophon">
         <p>"The book keeps your newest 100 games, and never leaves this browser."</p>
+        if shelf.book.entries.size + shelf.book.unreadable > 0 {
+          <button class="ghost" on.click={ask_to_empty()}>"Empty the book"</button>
+        }
       </div>
     </div>
     if @pages > 1 {
       <Turner page={@page} pages={@pages} on.turn={turn_to(value)}/>
     }
   </dialog.Dialog>
+}
+
+action ask_to_empty() {
+  skip if running
+
+  is_sure = await dialog.confirm(
+    "Empty the book?",
+    detail: "All of its games and figures will go, and can’t be brought back.",
+    accept: "Empty it",
+    decline: "Keep it",
+    is_destructive: true,
+  )
+  if not is_sure { return }
+  shelf.empty()
+  Window.focus("leaf")
 }
 
 // The buttons aren't `disabled` at the ends, since the one that was pressed would lose the focus.

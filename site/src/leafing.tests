@@ -167,3 +167,59 @@ test "the book fits a phone, where a turned page starts at its top" {
   tab.tap(nth_game(12))
   expect tab.address() == "/?piece=apprentice-7"
 }
+
+test "emptying the book asks first, and leaves the sound and the review alone" {
+  set_time_limit(120s)
+  var earlier: List<Text> = ["apprentice-1 CCC", "apprentice-2 BAE"]
+  for number in 3..=11 { earlier.push("apprentice-{number} DDD") }
+  tab = stocked("/?piece=apprentice-12", earlier)
+  play_through(tab, ["D", "D", "D"])
+  review = tab.texts(css("main"))
+  for button in ["Sound", "Sample book", "Empty the book", "Keep it"] { tab.click(button) }
+  expect games(tab).size == 12
+  expect standing(tab)[..3]
+    == ["Apprentice", "Last 10: 2 of 30 right", "The 2 before: 6 of 6 right"]
+
+  for button in ["Empty the book", "Empty it"] { tab.click(button) }
+  expect tab.is_visible(blank)
+  tab.click("Close")
+  expect tab.texts(css("main")) == review and tab.has_text(css(".headline"), "piece no. 12")
+  tab.reload()
+  expect tab.attribute("Sound", "aria-pressed") == "true"
+  tab.click("Sample book")
+  expect tab.is_visible(blank) and standing(tab).is_empty()
+}
+
+test "emptying takes the damaged games too, and reaches a book that's open in another tab" {
+  tab = stocked("/", thirty_games() + ["apprentice-0 AAA"])
+  other = open_tab("/")
+  for button in ["Sample book", "Older"] { other.click(button) }
+  expect other.is_visible("The book couldn’t read 1 saved game.")
+  for button in ["Sample book", "Empty the book", "Empty it"] { tab.click(button) }
+  expect other.is_visible(blank) and other.count(css(".unreadable, .book nav")) == 0
+  expect tab.stored_keys(:unsent).is_empty()
+}
+
+test "no key reaches the game when an emptied book loses what had the focus" {
+  set_time_limit(120s)
+  tab = stocked("/?piece=apprentice-42", thirty_games())
+  tab.click("Begin")
+  wait_for_pause(tab)
+  tab.click("Sample book")
+  emptier = each(tab, open_tab("/"))
+  if emptier != tab {
+    tab.focus(each("Older", nth_game(1)))
+    emptier.click("Sample book")
+  }
+
+  emptier.click("Empty the book")
+  tab.press("h")
+  emptier.click("Empty it")
+  tab.press("h")
+  expect not tab.overflows_horizontally(css(".book"))
+  tab.press("escape")
+  expect tab.texts(css(".pause")) == ["?", "?", "?"]
+  for letter in ["A", "E", "C"] { answer(tab, letter) }
+  tab.click("Sample book")
+  expect games(tab).size == 1
+}

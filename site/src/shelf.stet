@@ -35,3 +35,9 @@ pub fn keep(design: Design, answers: [Int]) -> Bool {
   for entry in @book.pushed_out { _ = Storage.set(area, entry.id, none) }
   true
 }
+
+// The damaged games go too.
+pub fn empty() {
+  for id in game_keys() { _ = Storage.set(area, id, none) }
+  read_again()
+}
