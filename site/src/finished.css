@@ -1,9 +1,9 @@
 .finished { position: relative; overflow: hidden }
 .finished :global(.zoomable-frame) { background: none; border: 0 }
 
-/* The padding keeps the zoom buttons off the end of the lace. */
-.whole-lace { display: block; width: 100%; max-height: 130dvh; padding-bottom: 2.25rem }
-.sideways .whole-lace { padding-bottom: 0.5rem; height: clamp(17rem, 100dvh - 27rem, 28rem) }
+/* The padding keeps the zoom buttons off the end of the lace. The least sizes keep its labels legible. */
+.whole-lace { display: block; width: 100%; max-height: max(130dvh, 48rem); padding-bottom: 2.5rem }
+.sideways .whole-lace { height: clamp(19rem, 100dvh - 27rem, 30rem) }
 
 /* The cloth slides off in the direction that the lace was made. */
 .cloth {
@@ -20,9 +20,11 @@
 @keyframes uncover { from { translate: 0 0; box-shadow: 0 0 3rem 1rem #000 } }
 @media (prefers-reduced-motion: reduce) { .cloth { animation: none } }
 
-.fringe { stroke: var(--dye); stroke-width: 2; stroke-linecap: round }
+.fringe { fill: none; stroke: var(--dye); stroke-width: 2; stroke-linecap: round }
+.end-letter { fill: var(--dye); text-anchor: middle }
+.row-label { fill: var(--muted-foreground); text-anchor: end }
 
-.pause-line path { stroke: #aab4d870; stroke-width: 0.8; stroke-dasharray: 3 3 }
+.pause-line path { stroke: #aab4d870; stroke-width: 0.8; stroke-dasharray: 3 3; vector-effect: non-scaling-stroke }
 .pause-line circle { fill: var(--stray) }
 .pause-line.right circle { fill: var(--gold) }
 .pause-line text { fill: var(--night); font-weight: 700; text-anchor: middle }

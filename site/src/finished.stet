@@ -1,14 +1,14 @@
 // The finished lace, with the player's answers and slips marked on it.
 import extra/zoomable { Zoomable }
 
-import ./dye { Dyed, end_dye }
+import ./dye { Dye, Dyed, end_dye }
+import ./fan { letter }
 import ./lace { Lace, Point }
 import ./review { Finding }
 import ./tension { row_height }
 import ./threads { Threads }
+import ./trim { label_size, letter_point, loose_end, view_box }
 
-const fringe = 26.0
-const margin = 44.0
 const wide_window = "(min-width: 48rem)"
 
 // The lace lies on its side if the window is wide enough, and otherwise hangs as it was made.
@@ -36,6 +36,14 @@ pub view FinishedLace(lace: Lace, findings: [Finding], dyed: [Dyed], last_follow
           <Fringes lace={lace} dyed={dyed} last_followed={last_followed}/>
           <Threads lace={lace} strands={lace.between(0, lace.rows.size)} dyed={dyed}/>
           for finding in findings { <Marks lace={lace} finding={finding}/> }
+          <g class="labels" font-size={label_size(lace)}>
+            for end in ends(lace, dyed, last_followed) key (end.rows_done, end.place) {
+              <EndLetter lace={lace} end={end} turn={turn}/>
+            }
+            for finding in findings {
+              <RowLabel lace={lace} row={finding.stretch.to} turn={turn}/>
+            }
+          </g>
         </g>
       </svg>
     </Zoomable>
@@ -43,18 +51,12 @@ pub view FinishedLace(lace: Lace, findings: [Finding], dyed: [Dyed], last_follow
   </div>
 }
 
-fn view_box(lace: Lace, is_sideways: Bool) -> Text {
-  (across, along) = (lace.width() + 1.6 * margin, lace.length() + 2.0 * margin)
-  if is_sideways { return "{-margin} {-across / 2.0} {along} {across}" }
-  "{-across / 2.0} {-margin} {across} {along}"
-}
-
 // `turn` is the degrees that set its number upright.
 view PauseLine(lace: Lace, finding: Finding, turn: Int) {
   end = Point { x: lace.width() / 2.0 + 15.0, y: F64(finding.stretch.to) * row_height }
 
   <g class="pause-line" class.right={finding.is_right()}>
-    <path d="M {end.text()} H {-end.x}"/>
+    <path d="M {end.text()} H {-lace.width() / 2.0 - 6.0 - 1.7 * label_size(lace)}"/>
     <g transform="translate({end.text()}) rotate({turn})">
       <circle r="0.75em"/>
       <text y="0.35em">"{finding.pause + 1}"</text>
@@ -62,22 +64,57 @@ view PauseLine(lace: Lace, finding: Finding, turn: Int) {
   </g>
 }
 
+// It's at the other end of the pause's line from its number, on the side of the row that it names.
+view RowLabel(lace: Lace, row: Int, turn: Int) {
+  corner = Point {
+    x: -lace.width() / 2.0 - 6.0,
+    y: F64(row) * row_height - 0.35 * label_size(lace),
+  }
+
+  <text class="row-label" transform="translate({corner.text()}) rotate({turn})">
+    if turn == 0 {
+      <tspan x="0" y="-1em">"row"</tspan>" "<tspan x="0" y="0">"{row}"</tspan>
+    } else {
+      <tspan y="1em">"row {row}"</tspan>
+    }
+  </text>
+}
+
+data End { rows_done: Int, place: Int, dye: Dye }
+
 // The loose ends, before the first row and after the last. Nobody has strayed before the first.
+fn ends(lace: Lace, dyed: [Dyed], last_followed: Int?) -> List<End> {
+  rows = lace.rows.size
+  before =
+    lace.rows[0].map(it => End { rows_done: 0, place: it.from, dye: end_dye(it, dyed, none) })
+  after = lace.rows[rows - 1].map(it => End {
+    rows_done: rows,
+    place: it.to,
+    dye: end_dye(it, dyed, last_followed),
+  })
+
+  before + after
+}
+
 view Fringes(lace: Lace, dyed: [Dyed], last_followed: Int?) {
-  for strand in lace.rows[0] {
+  for end in ends(lace, dyed, last_followed) key (end.rows_done, end.place) {
     <path
       class="fringe"
-      data-dye={end_dye(strand, dyed, none).name}
-      d="M {lace.curve(strand).start.text()} v {-fringe}"
+      data-dye={end.dye.name}
+      d={loose_end(lace, end.rows_done, end.place).path()}
     />
   }
-  for strand in lace.rows[lace.rows.size - 1] {
-    <path
-      class="fringe"
-      data-dye={end_dye(strand, dyed, last_followed).name}
-      d="M {lace.curve(strand).end.text()} v {fringe}"
-    />
-  }
+}
+
+view EndLetter(lace: Lace, end: End, turn: Int) {
+  <text
+    class="end-letter"
+    data-dye={end.dye.name}
+    y="0.35em"
+    transform="translate({letter_point(lace, end.rows_done, end.place).text()}) rotate({turn})"
+  >
+    {letter(end.place)}
+  </text>
 }
 
 // A pin in the thread that was chosen, and a ring round each crossing that would explain it.

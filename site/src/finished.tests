@@ -1,6 +1,6 @@
 import test_tabs { BrowserTab, css, open_tab, wait }
 
-import ./player { answer, numbers_in, played }
+import ./player { answer, letters, numbers_in, played }
 import ./watching { loose_ends, strokes, trace_lace }
 
 with test_tabs
@@ -96,4 +96,25 @@ test "slips in the first row and the last leave just the last answer's loose end
 
   expect trace_lace(tab)[37].sorted_by(it => it.bottom.0).map(it => it.dye)
     == ["plain", "plain", "gold", "plain", "strayed", "strayed", "plain", "plain"]
+}
+
+test "the loose ends are lettered by place at both ends, and each pause's line has its row" {
+  tab = played("apprentice-42", ["A", "E", "C"])
+  expect tab.texts(css(".end-letter")).sorted() == (letters[..8] + letters[..8]).sorted()
+  expect tab.texts(css(".end-letter[data-dye=gold]")) == ["E", "E"]
+  expect tab.texts(css(".end-letter[data-dye=strayed]")) == ["C"]
+  expect tab.texts(css(".row-label")) == ["row 10", "row 27", "row 50"]
+}
+
+test "each letter is at the tip of the loose end that leaves the lace from its place" {
+  set_time_limit(120s)
+  tab = played("virtuoso-42", ["B", "G", "E", "G", "C"])
+  labels = tab.texts(css(".end-letter"))
+  points = List.filled_by(32, i => numbers(tab, ".end-letter:nth-child({i + 1})", "transform"))
+  curves = List.filled_by(32, i => numbers(tab, ".whole-lace .fringe:nth-of-type({i + 1})", "d"))
+  for i, curve in curves.sorted_by(it => (it[1], it[0])) {
+    distances = points.map(it => (it[0] - curve[6]).hypot(it[1] - curve[7]))
+    nearest = distances.find_where(it => it == distances.min()) else panic("no letters")
+    expect labels[nearest] == letters[i % 16]
+  }
 }
