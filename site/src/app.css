@@ -5,10 +5,11 @@ h1 { flex: 1; margin: 0; font-size: 2rem; font-weight: 400; white-space: nowrap 
 .segmented { background: var(--muted) }
 main { display: grid; grid-template-columns: minmax(0, 1fr); gap: 1rem }
 
-@media (max-width: 52rem) { h1 { font-size: min(1.5rem, 6.25vw) } }
+@media (max-width: 52rem) { h1 { font-size: min(1.5rem, 10vw - 0.9rem) } }
 
 @media (max-width: 40rem) {
   .page { padding-inline: 1rem }
+  h1 { flex-basis: calc(100% - 7.5rem); min-width: 0 }
   .segmented { order: 1; flex: 1 1 calc(100% - 5rem) }
   .segmented button { flex: auto; padding-inline: 0.2rem; font-size: min(1rem, 4vw) }
 }

@@ -95,3 +95,15 @@ test "random use doesn't break the page" {
   tab.run_random_steps(60)
   expect tab.texts(css("h1")) == ["Follow the Gold Bobbin"]
 }
+
+test "on a phone that's touched, the header has two rows" {
+  set_time_limit(120s)
+  tab = open_blank_tab()
+  tab.add_touch_screen()
+  tab.visit("/")
+  for width in [320, 360, 390, 640] {
+    tab.resize(width, 700)
+    expect tab.bounding_box(css("header")).height < 120.0
+    expect not tab.overflows_horizontally(css("h1")) and not tab.overflows_horizontally(css("html"))
+  }
+}

@@ -164,6 +164,8 @@ test "the book fits a phone, where a turned page starts at its top" {
   tab.tap("Older")
   expect tab.bounding_box(nth_game(1)).y >= tab.bounding_box(css(".leaf")).y
   expect not tab.overflows_horizontally(css(".leaf"))
+  pictures = tab.bounding_boxes(css(".picture"))
+  expect pictures.all(it => it.width == pictures[0].width)
   tab.tap(nth_game(12))
   expect tab.address() == "/?piece=apprentice-7"
 }

@@ -1,4 +1,12 @@
-.swatch { display: grid; gap: 0.15rem; width: 100%; border-radius: 0.75rem; text-align: start }
+.swatch {
+  display: grid;
+  grid-template-columns: 100%;
+  gap: 0.15rem;
+  width: 100%;
+  border-radius: 0.75rem;
+  text-align: start;
+}
+
 .swatch:focus-visible { outline-offset: 0.3rem }
 .swatch:disabled { opacity: 1 }
 @media (hover: hover) { .swatch:hover .velvet { box-shadow: 0 0 0 1px var(--gold) } }
