@@ -5,7 +5,7 @@ import ./lace { Point }
 import ./strands { Strand }
 
 const radius = 950.0
-const spacing = 43.0
+pub const spacing = 43.0
 const middle_head_y = 295.0
 
 // `lift` is from 0, for a bobbin that's lying down, to 1 at the top of its arc.

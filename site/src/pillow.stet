@@ -12,6 +12,14 @@ const lace_scale = 1.55
 // The lace moves up as it grows, so that its newest row is always at this height.
 const working_edge_y = 185.0
 const rows_in_view = 9
+const pillow_height = 570
+
+fn pillow_width(bobbins: Int) -> Int { bobbins * 54 + 10 }
+
+// The pixels for each of the pillow's own units, when it's fitted into a box of this size.
+pub fn drawn_scale(bobbins: Int, width: F64, height: F64) -> F64 {
+  min(width / F64(pillow_width(bobbins)), height / F64(pillow_height))
+}
 
 // Shows the work `share` of the way through `row`. In a replay, `followed` is the thread that the
 // player's eye was on. The children are drawn on top.
@@ -23,12 +31,12 @@ pub view Pillow(
   followed: Int? = none,
   children: view(),
 ) {
-  width = lace.bobbins * 54 + 10
+  width = pillow_width(lace.bobbins)
   lace_top = working_edge_y - (F64(row) + share) * row_height * lace_scale
 
   <svg
     class="pillow velvet"
-    viewBox="{-width / 2} 0 {width} 570"
+    viewBox="{-width / 2} 0 {width} {pillow_height}"
     role="group"
     aria-label="A lace pillow with {lace.bobbins} bobbins"
   >

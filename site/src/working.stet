@@ -1,5 +1,6 @@
 // The screen on which the game is played.
 import ./fan { letter, resting_pose }
+import ./keypad { Keypad }
 import ./pillow { Cover, Pillow }
 import ./play
 import ./dye { Dyed, gilded }
@@ -29,6 +30,7 @@ pub view Working() {
     <Progress/>
   }
   <Prompt/>
+  if play.game.phase == :asking { <Keypad/> }
 }
 
 view Choice(place: Int) {

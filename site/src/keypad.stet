@@ -1,0 +1,86 @@
+// The bobbins' letters as buttons, for where the bobbins themselves are too close for a thumb.
+import page
+
+import ./fan { letter, spacing }
+import ./pillow { drawn_scale }
+import ./play
+
+// These are in CSS pixels.
+const thumb = 44
+const roomy = 60
+
+const question = ".prompt [role=status]"
+
+// In any other window, working.css gives all the spare height to the pillow.
+const window_with_room = "(max-width: 40rem), (min-height: 60rem)"
+
+// Each button is `width` by `height` pixels.
+data Grid { columns: Int, rows: Int, width: Int, height: Int }
+
+// Lays the buttons out in a room of this many pixels, in as few rows as will do.
+fn grid_for(buttons: Int, width: Int, height: Int) -> Grid? {
+  require 1 <= buttons <= 16
+  claim if result is some(grid) {
+    grid.columns * grid.rows >= buttons and grid.width >= 44 and grid.height >= 44
+  }
+
+  claim if result is some(grid) {
+    grid.columns * grid.width <= width and grid.rows * grid.height <= height
+  }
+
+  claim (result is none) == (width < 44 or height < 44 or (width / 44) * (height / 44) < buttons)
+
+  if width < thumb { return none }
+  rows = buttons.ceil_div(width / thumb)
+  if rows * thumb > height { return none }
+  columns = buttons.ceil_div(rows)
+  Grid { columns, rows, width: min(width / columns, roomy), height: min(height / rows, roomy) }
+}
+
+// It lies over the foot of the window and takes no room in the page, so the pillow stays put.
+pub view Keypad() {
+  var may_fit = Window.matches_media(window_with_room)
+  var room: (Int, Int)? = none
+
+  task follow_question {
+    run while @may_fit
+
+    await page.watch_rect(question, _ => @room = room_if_needed())
+  }
+
+  task follow_window {
+    loop {
+      await Window.wait_for(["resize"])
+      @may_fit = Window.matches_media(window_with_room)
+      @room = if @may_fit { room_if_needed() } else { none }
+    }
+  }
+
+  (width, height) = @room else return
+  grid = grid_for(play.lace.bobbins, width, height) else return
+
+  <div
+    class="keypad"
+    role="group"
+    aria-label="The bobbins’ letters"
+    style.height="{height}px"
+    style.grid-template-columns="repeat({grid.columns}, {grid.width}px)"
+    style.grid-auto-rows="{grid.height}px"
+  >
+    for place in 0..play.lace.bobbins {
+      <button class="plain" on.click={play.point_to(place)}>{letter(place)}</button>
+    }
+  </div>
+}
+
+// The width and height of the window below the question, unless the bobbins are far enough apart.
+fn room_if_needed() -> (Int, Int)? {
+  (whole, pillow, words) =
+    (try page.rect("html"), try page.rect(".pillow"), try page.rect(question))
+  if spacing * drawn_scale(play.lace.bobbins, pillow.width, pillow.height) >= F64(thumb) {
+    return none
+  }
+
+  height = F64(Window.size().1) - words.y - words.height
+  (try whole.width.floor().to_int(), try height.floor().to_int())
+}
