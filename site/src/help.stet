@@ -32,6 +32,10 @@ pub view Help() {
         "leads to your answer. If several do, the likeliest is a guess, which favors one where "
         "your bobbin went underneath, in a crowd, at speed."
       </p>
+      <p>
+        "The sample book keeps your newest 100 finished games, to open again, and shows how you’re "
+        "doing on first tries. It never leaves this browser."
+      </p>
       <button class="primary" on.click={@is_open = false}>"Got it"</button>
     </dialog.Dialog>
   }

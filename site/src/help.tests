@@ -42,3 +42,11 @@ test "each of the help's diagrams shows the move that its caption names" with te
   expect moves_in(tab, "figure:last-child path:last-child") == [(1, 0), (3, 2)]
   expect moves_in(tab, "figure:last-child path:first-child") == [(0, 1), (2, 3)]
 }
+
+test "the help tells of the book, and where it stays" with test_tabs {
+  tab = open_tab("/")
+  tab.click("How to play")
+  for words in ["The sample book", "never leaves this browser"] {
+    expect tab.has_text(css(".help"), words)
+  }
+}
