@@ -1,4 +1,4 @@
-// Opens the built site in Chromium, for what a page test can't see: styles and the window's focus.
+// Opens the built site in Chromium, for what a page test can't see, such as styles and crashes.
 import { spawn } from "node:child_process";
 import { once } from "node:events";
 import { existsSync } from "node:fs";
@@ -12,14 +12,23 @@ import { installClock } from "./clock.mjs";
 const { CHROME, CHROME_PATH, PATH, SITE, STET_NO_BROWSER_SANDBOX } = process.env;
 const contentTypes = { ".html": "text/html", ".js": "text/javascript", ".css": "text/css" };
 
-// Gives `check` a tab at this address, and clears up afterward.
+// Gives `check` a tab at this address, and clears up afterward. It also gets `crash`, which kills
+// the browser, starts it again and gives a new tab.
 export async function withTab(address, check) {
   const program = findChromium();
   const server = await serveSite();
   const profile = await mkdtemp(join(tmpdir(), "bobbin-"));
-  const browser = startChromium(program, profile);
+  const url = `http://127.0.0.1:${server.address().port}${address}`;
+  let browser = startChromium(program, profile);
+
+  async function crash() {
+    await browser.kill();
+    browser = startChromium(program, profile);
+    return openTab(browser, url);
+  }
+
   try {
-    await check(await openTab(browser, `http://127.0.0.1:${server.address().port}${address}`));
+    await check(await openTab(browser, url), crash);
   } finally {
     await browser.close();
     server.close();
@@ -54,6 +63,7 @@ function startChromium(program, profile) {
   const child = spawn(program, [...flags, `--user-data-dir=${profile}`], {
     stdio: ["ignore", "ignore", "ignore", "pipe", "pipe"],
     timeout: 300_000,
+    detached: true,
   });
   const exit = once(child, "exit");
 
@@ -76,6 +86,10 @@ function startChromium(program, profile) {
       const reply = await Promise.race([post(method, params, sessionId), ended]);
       if (reply.error) throw new Error(`${method}: ${reply.error.message}`);
       return reply.result;
+    },
+    async kill() {
+      process.kill(-child.pid, "SIGKILL");
+      await exit;
     },
     async close() {
       if (child.stdio[3].writable) post("Browser.close");
