@@ -9,8 +9,12 @@ import ./leafing { SampleBook }
 import ./level { Level }
 import ./play
 import ./reviewing { Reviewing }
+import ./shelf
 import ./sound { SoundSwitch }
 import ./working { Working }
+
+// The book is never emptied without asking.
+claim before shelf.empty() { dialog.confirm returned true }
 
 view Page() {
   <div class="page dark" on.keydown={keys.press(event)}>

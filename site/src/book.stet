@@ -20,7 +20,13 @@ pub data Kept { serial: Serial, design: Design, answers: List<Int>, day: Date, i
 Kept is Json { is_saved = true }
 
 pub fn Kept.findings(self) -> List<Finding> { review(@design.piece(), @answers) }
-pub fn Kept.right(self) -> Int { @findings().count(it => it.is_right()) }
+
+pub fn Kept.right(self) -> Int {
+  claim result == @findings().count(it => it.stretch.answer == it.gold)
+  claim 0 <= result <= @answers.size
+
+  @findings().count(it => it.is_right())
+}
 
 // A text from the browser's storage, and the game that it was read as. `id` is its key there.
 pub data Stored { id: Text, text: Text }

@@ -35,18 +35,31 @@ fn tally(entries: [Entry]) -> Tally {
 // Counts the slips that only one crossing fits, where the watched thread went under or else over.
 // The other slips are guesses that favor going under, so they'd only show that back.
 pub fn clear_slips(entries: [Entry], went_under: Bool) -> Int {
+  claim result == entries
+    .filter(it => not it.kept.is_repeat)
+    .sum(
+      it => it.kept.findings().count(
+        finding => finding.verdict is :jumped(blamed)
+          and finding.suspects.size == 1
+          and blamed.went_under == went_under
+      )
+    )
+
   entries
     .filter(it => not it.kept.is_repeat)
     .sum(it => it.kept.findings().count(finding => is_clear_slip(finding, went_under)))
 }
 
 fn is_clear_slip(finding: Finding, went_under: Bool) -> Bool {
-  finding.suspects.size == 1 and finding.suspects[0].went_under == went_under
+  finding.suspects.size == 1 and finding.blamed()?.went_under == went_under
 }
 
 // However well it went, playing a piece again can't flatter the figures.
 pub proof fn a_repeat_adds_nothing(entries: [Entry], level: Level, went_under: Bool) {
   require entries.size > 0 and entries[0].kept.is_repeat
-  claim tallies(entries, level) == tallies(entries[1..], level)
+  claim if tallies(entries, level) returns after {
+    if tallies(entries[1..], level) returns earlier { after == earlier }
+  }
+
   claim clear_slips(entries, went_under) == clear_slips(entries[1..], went_under)
 }

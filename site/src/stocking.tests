@@ -27,7 +27,10 @@ pub fn hundred_games() -> List<Text> {
 }
 
 pub const four_games: List<Text> = [
-  "apprentice-42 AEC", "apprentice-42 HCC repeat", "apprentice-6 EDF", "virtuoso-42 BGEGC",
+  "apprentice-42 AEC",
+  "apprentice-42 HCC repeat",
+  "apprentice-6 EDF",
+  "virtuoso-42 BGEGC",
 ]
 
 // The game that's this far down the book's open page, from 1.

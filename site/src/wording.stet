@@ -9,7 +9,9 @@ import ./review { Finding }
 
 pub fn piece_name(design: Design) -> Text { "{design.level.title}’s piece no. {design.number}" }
 
-pub fn date(day: Date) -> Text { "{day.day} {time.month_names[day.month - 1][..3]} {day.year}" }
+pub fn date(day: Date) -> Text {
+  "{day.day} {time.month_names[day.month - 1][..3]} {day.year}"
+}
 
 pub fn headline(findings: [Finding]) -> Text {
   lost =
