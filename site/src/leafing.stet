@@ -82,10 +82,9 @@ view Pages(on.close) {
       } else {
         <Standing entries={shelf.book.entries}/>
         from = @page * games_on_page
+        to = min(from + games_on_page, shelf.book.entries.size)
         <ol class="swatches" start={from + 1}>
-          for entry in shelf.book.entries[
-            from..min(from + games_on_page, shelf.book.entries.size)
-          ] {
+          for entry in shelf.book.entries[from..to] {
             <li><Swatch kept={entry.kept} on.choose={choose(entry.kept)}/></li>
           }
         </ol>
