@@ -50,11 +50,17 @@ functions, and all that it draws from their answers, is only tested.
 - The gold has faded from the bobbin, its glow and its thread before anything moves. `test/fade.mjs`
   checks that in `apprentice-42`: at the first frame in which a bobbin has moved, every part of E has
   the same styles as the others.
+- Proved, in `game.stet`: a lace counts as one to hide just when it has this game's crossings, and
+  the game is between Begin and its last answer. That the book then covers it and won't open it is
+  only tested. Another tab's book doesn't know of this game, and isn't covered.
 
 **Your answer is the bobbin that you point to.**
 - Proved, in `game.stet`: a pause records the place that it's given, and no answer changes later.
 - That a bobbin, its painted letter, its outline and its key all mean that place is only tested. The
   letters and the pointer are tried in Chromium, on every bobbin of every level.
+- Proved, in `keypad.stet`: the letter buttons' grid has a place for each, of at least 44 px each
+  way, and fits the room that it's given. There's none only if none would fit. Measuring that room
+  and the bobbins is only tested, in seven windows, and so is what each button answers.
 
 **The lace is uncovered with its true gold path.**
 - Proved, in `dye.stet`: whatever you answered, all of the gold thread is dyed gold, and no other is.
@@ -104,13 +110,43 @@ review says so.**
 - This is only tested, on generated links. In six windows, a test sees that the sentence is in view,
   and covers neither the pillow nor Begin.
 
+**Every finished game is in the book exactly once, until 100 newer ones push it out or you empty the
+book, unless you're told that it couldn't be saved or read.**
+- Proved, in `book.stet`: each stored game is in the book once, or is pushed out, or is counted as
+  unreadable. The book has at most 100, newest first. One is only pushed out of a full book, and
+  never while an older one stays.
+- Proved: a new game's record has the piece, answers and date that it's given, counts as newer than
+  all in the book, and is a repeat just when the book has that piece.
+- Proved, in `app.stet`: the function that empties the book is only called after a yes to a question.
+  Stet's proofs about a page's handlers are experimental.
+- Reading and writing the browser's storage is only tested, and so is saving at the last answer and
+  no other time. The tests take in two tabs, a full browser and fifteen kinds of damage. Damage that
+  leaves another possible game, such as an answer of B for A, can't be noticed.
+- Each game has a key of its own, so no tab saves over another's. If two tabs finish the same piece
+  within a few milliseconds, both are kept, but both may be first tries. `test/crash.mjs` kills
+  Chromium a second after a game, and again after the book is emptied, and loses neither change.
+
+**A kept game reopens with just the lace, answers and verdicts that it had, and the book's pictures
+and figures agree with those reviews.**
+- The book saves a piece's level and number, and your answers. The rest is worked out again by the
+  review's own code, so this rests on a link always opening the same piece.
+- Proved, in `game.stet` and `book.stet`: a reopened game has the piece and answers that it's given,
+  and a game's score counts the pauses at which its review has the answer on the gold.
+- Proved, in `figures.stet`: a level's totals are those of its newest ten first tries, and of the ten
+  before. The clear slips are the first tries' slips that have one suspect, by which way it went.
+  Adding a repeat changes no figure, unless it pushes a game out.
+- What the book shows is only tested. At each level, a test compares a reopened review and its
+  picture with the first review, and another adds up ten reviews' cards to check the figures.
+
 It's proved that weaving a pattern and reviewing a game's answers always end, and that neither they
 nor answering with a place on the pillow can panic. Elsewhere a proof covers the calls that return,
 and that nothing panics is only tested. That a new piece has its gold on the pillow and its pauses in
 order is checked at run time.
 
-The pattern maker, the replay, holding, the keys and the phone layout are only tested. For sound,
-just the switch is tested.
+The pattern maker, the replay, holding, the keys, the lace's labels and the phone layout are only
+tested. For sound, just the switch is tested, and that opening a kept game is silent.
+`test/book.mjs` checks that a book of 100 Virtuoso's pieces opens with under a second's work. It
+took about 0.2 s.
 
 A page test can't see colors, fades or the window's focus, so the scripts in `test/` open the built
 site in headless Chromium. They read the styles that it has worked out, and not its pixels, in one
@@ -170,12 +206,15 @@ It's in `site/src`, with each file's tests and styles beside it.
 | Part | Files |
 |-|-|
 | Rules | `pattern`, `piece`, `game`, `strands`, `blame`, `review` |
+| The book's rules | `book`, `figures` |
 | Making a piece | `level`, `design`, `link` |
-| Shapes, colors and words | `tension`, `lace`, `fan`, `dye`, `wording` |
-| State | `play`, `keys`, `sound` |
-| Views | `app`, `working`, `pillow`, `bobbin`, `threads`, `reviewing`, `finished`, `replay`, `help` |
+| Shapes, colors and words | `tension`, `lace`, `trim`, `fan`, `dye`, `wording` |
+| State | `play`, `shelf`, `keys`, `sound` |
+| Views | `app`, `working`, `keypad`, `pillow`, `bobbin`, `threads`, `reviewing`, `finished`, `replay`, `help` |
+| The book's views | `leafing`, `swatch`, `standing` |
 
-It uses Stet's look, icons, dialog, toasts, tooltips, shortcuts and extra/zoomable. It leaves out
-widgets/tabs for the levels, since there an arrow key selects a tab, which would end a game. The help
+It uses Stet's look, icons, dialog, toasts, tooltips, shortcuts, list_keys and extra/zoomable. It
+leaves out widgets/tabs for the levels, since there an arrow key selects a tab, which would end a
+game, and extra/data_table for the book, which is pictures in one order and has no columns. The help
 names its keys in a sentence, since the shortcuts' sheet would have a line for every bobbin. A
 damaged link's sentence isn't a toast, since on a phone that could lie over Begin.
