@@ -19,10 +19,27 @@ tried in Chromium.
     stet prove --thorough
     stet test --thorough --scripts    # needs Chromium
 
+## An open question
+
+Should a dull piece that you ask for by name still be played? For now it is. "I'm never given a dull
+piece" clashes there with two older rules: a link always opens the same piece, and a kept game
+reopens as it was. So a link to `virtuoso-31339`, a kept game of it, and "Same piece again" after
+either, all still give that piece, with no message. Its games count in the figures like any others.
+
 ## The rules that it keeps
 
 The proofs are about values, and stop where a view takes over. What the page passes to the proved
 functions, and all that it draws from their answers, is only tested.
+
+**Every piece that the page chooses for you is lively.**
+- The gold *visits* a place if it's there at the start or at the end of a row. A piece is *lively* if
+  both of these are true, and otherwise it's *dull*:
+  - Over the whole piece, the gold visits more than half of the places: at least 5 of an Apprentice's
+    8, 7 of a Lacemaker's 12, or 9 of a Virtuoso's 16.
+  - In each stretch, it visits at least three places, counting the one where the stretch begins. It
+    may end where it began.
+- That goes for "New piece", "Move up", a level's button, an address with no `piece` and a damaged
+  link. The page draws numbers until one is lively, and says nothing of it. No number's piece changes.
 
 **Every bobbin keeps one thread.**
 - Proved, in `pattern.stet`: a bobbin moves only by trading places with a neighbor. The left one is
@@ -191,7 +208,11 @@ isn't tried.
   After any hold, they wait at least 0.7 s before they move.
 - A bobbin's letter can be typed in either case.
 - At a pause, if the bobbins' heads are under 44 px apart, their letters are also offered as buttons
-  of at least 44 px each way, so long as all of them fit in the window below the question.
+  of at least 44 px each way, so long as all of them fit in the window below the pillow and the
+  question.
+- In a window that's over 640 px wide and too short to have them below the pillow, as on a phone on
+  its side, the progress bars, the words and their button go beside it. The bobbins are no smaller for
+  that. At 844 by 390, all of it is in view without scrolling.
 - The finished lace has its loose ends lettered by place, at both ends, and each pause's line names
   the row that it follows.
 - Tooltips are off during a stretch, since one would take the Escape that holds the bobbins.
