@@ -7,6 +7,7 @@ import ./game { Game }
 import ./lace { Lace }
 import ./level { Level }
 import ./link { code_of, design_of }
+import ./lively { is_lively }
 import ./shelf
 
 // After a stall, the bobbins go on from about where they were last seen.
@@ -37,8 +38,15 @@ fn first_design() -> Design {
   }
 }
 
+// A dull number is passed over, and its piece isn't mended, since links and kept games may name it.
+// Most numbers are lively, so this seldom draws more than twice.
 fn fresh_design(level: Level) -> Design {
-  Design { level, number: 1 + Random.below(highest_number) }
+  claim result.level == level and is_lively(result.piece())
+
+  loop {
+    drawn = Design { level, number: 1 + Random.below(highest_number) }
+    if is_lively(drawn.piece()) { return drawn }
+  }
 }
 
 pub fn start_new(level: Level) { start(fresh_design(level)) }
