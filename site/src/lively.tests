@@ -1,5 +1,4 @@
 import ./design { Design }
-import ./level { Level }
 import ./link { design_of }
 import ./pattern { Pattern, turn_at }
 import ./player { letters }
