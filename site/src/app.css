@@ -13,3 +13,9 @@ main { display: grid; grid-template-columns: minmax(0, 1fr); gap: 1rem }
   .segmented { order: 1; flex: 1 1 calc(100% - 5rem) }
   .segmented button { flex: auto; padding-inline: 0.2rem; font-size: min(1rem, 4vw) }
 }
+
+/* On a phone on its side, the game gets all the height that the header leaves (see working.css). */
+@media (width > 40rem) and (height <= 28.5rem) {
+  .page { display: flex; flex-direction: column; min-height: 100dvh }
+  main { flex: 1 }
+}

@@ -1,4 +1,4 @@
-import test_tabs { BrowserTab, css, open_blank_tab, open_tab, role, wait }
+import test_tabs { BoundingBox, BrowserTab, css, open_blank_tab, open_tab, role, wait }
 
 import ./player { heading, wait_for_pause }
 
@@ -45,6 +45,71 @@ test "on a phone that's on its side, the gold thread shows along with Begin" {
   expect open_window(640, 290).bounding_box(css("[data-dye=gold] .winding")).y >= 0.0
 }
 
+// The page isn't scrolled, the pillow is where it was, and all of the game is in the window.
+fn expect_whole_game(tab: BrowserTab, width: Int, height: Int, pillow: BoundingBox) {
+  expect tab.bounding_box(css("html")).y == 0.0 and tab.bounding_box(css(".pillow")) == pillow
+  parts = tab.bounding_boxes(css(".pillow, .progress, .prompt h2, .prompt p, .prompt button"))
+  for i, box in parts {
+    expect 0.0 <= box.x and box.x + box.width <= F64(width)
+    expect 0.0 <= box.y and box.y + box.height <= F64(height)
+    expect not parts[..i].any(it => it.overlaps(box))
+  }
+}
+
+// Before the words could go beside it, a short window's pillow was 240 px high, and had room to
+// spare at its sides. This is the distance that it gave from the first bobbin's beads to the
+// last's.
+const old_fan_width = 325.8
+
+fn fan_width(tab: BrowserTab) -> F64 {
+  beads = tab.bounding_boxes(css(".bead.large")).map(box => box.x).sorted()
+  beads[beads.size - 1] - beads[0]
+}
+
+test "in a window of 844 by 390, a whole game is in view without scrolling" {
+  set_time_limit(4m)
+  tab = open_blank_tab()
+  if each(true, false) { tab.add_touch_screen() }
+  tab.resize(844, 390)
+  tab.visit("/?piece=virtuoso-42")
+  tab.set_frame_rate(20)
+  pillow = tab.bounding_box(css(".pillow"))
+  drawn = tab.bounding_boxes(css(".winding, .bead.large, .letter"))
+  expect drawn.size == 3 * 16 and fan_width(tab) >= old_fan_width
+  for box in drawn {
+    expect pillow.x <= box.x and box.x + box.width <= pillow.x + pillow.width
+    expect pillow.y <= box.y and box.y + box.height <= pillow.y + pillow.height
+  }
+
+  expect heading(tab) == "Bobbin F carries the gold thread."
+  expect_whole_game(tab, 844, 390, pillow)
+  for pause, button in ["Begin", "Bobbin A", "Bobbin P", "Bobbin A", "Bobbin P"] {
+    tab.click(button)
+    expect_whole_game(tab, 844, 390, pillow)
+    wait(2s)
+    for holding in ["Hold", "Carry on"] {
+      expect_whole_game(tab, 844, 390, pillow)
+      tab.click(holding)
+    }
+
+    wait_for_pause(tab)
+    expect tab.has_text(css(".prompt"), "Pause {pause + 1} of 5.")
+    expect_whole_game(tab, 844, 390, pillow)
+  }
+}
+
+test "on other phones on their sides, Begin is in view too, and the bobbins are no smaller" {
+  set_time_limit(120s)
+  tab = open_blank_tab()
+  tab.add_touch_screen()
+  tab.visit("/?piece=virtuoso-42")
+  for (width, height) in [(641, 390), (667, 375), (740, 375), (844, 340), (932, 430), (1024, 456)] {
+    tab.resize(width, height)
+    expect_whole_game(tab, width, height, tab.bounding_box(css(".pillow")))
+    expect fan_width(tab) >= old_fan_width
+  }
+}
+
 test "in any window, the bobbins stay in view and the pillow keeps still, whatever the prompt says" {
   set_time_limit(120s)
   (width, height) =
@@ -68,7 +133,8 @@ test "in any window, the bobbins stay in view and the pillow keeps still, whatev
 
 test "in any window, a damaged link's sentence is in view, hides nothing and moves nothing" {
   set_time_limit(120s)
-  (width, height) = each((320, 480), (375, 700), (540, 400), (640, 290), (1280, 400), (1280, 720))
+  (width, height) =
+    each((320, 480), (375, 700), (540, 400), (640, 290), (844, 390), (1280, 400), (1280, 720))
   tab = open_window(width, height)
   usual = [tab.bounding_box(css(".pillow")), tab.bounding_box("Begin")]
   tab.visit("/?piece=virtuoso-42.")

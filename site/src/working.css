@@ -1,3 +1,4 @@
+.working { display: grid; grid-template-columns: minmax(0, 1fr); gap: 1rem }
 .stage { height: clamp(15rem, 100dvh - 13.5rem, 46rem) }
 
 .choice {
@@ -62,4 +63,14 @@ progress { flex: 1; min-width: 0; height: 3px; background: var(--border) }
 /* A phone that's on its side is wider than this, and has no room for a taller prompt. */
 @media (max-width: 35rem) {
   .prompt { flex-direction: column; justify-content: start; height: 10.75rem; text-align: center }
+}
+
+/* A phone on its side is too short for the words to go below the pillow, so they go beside it. The
+   sixteen bobbins need 23.1rem to be as large as the pillow's least height, 15rem, lets them be. */
+@media (width > 40rem) and (height <= 28.5rem) {
+  .working { grid-template: auto minmax(0, 1fr) / minmax(23.1rem, 1fr) minmax(0, 17rem) }
+  .stage { grid-row: span 2; height: auto; min-height: 15rem; contain: size }
+  .progress { gap: 0.2rem }
+  .prompt { flex-direction: column; align-items: stretch; gap: 0.5rem; height: auto; contain: size }
+  .prompt h2 { font-size: 1.45rem }
 }

@@ -10,26 +10,28 @@ pub view Working() {
   // Once the game has begun, nothing that's drawn says which thread is gold.
   live dyed: List<Dyed> = if play.game.phase == :showing { [gilded(play.piece)] } else { [] }
 
-  <div class="stage">
-    (row, share) = play.game.moment()
-    <Pillow lace={play.lace} row={row} share={share} dyed={@dyed}>
-      <Cover label={wording.piece_name(play.design)}/>
-      if play.game.phase == :asking {
-        for place in 0..play.lace.bobbins { <Choice place={place}/> }
-      }
-      if play.game.phase == :settling and play.game.answers.last() is some(place) {
-        <Outline place={place} class="chosen"/>
-      }
-    </Pillow>
-  </div>
+  <div class="working">
+    <div class="stage">
+      (row, share) = play.game.moment()
+      <Pillow lace={play.lace} row={row} share={share} dyed={@dyed}>
+        <Cover label={wording.piece_name(play.design)}/>
+        if play.game.phase == :asking {
+          for place in 0..play.lace.bobbins { <Choice place={place}/> }
+        }
+        if play.game.phase == :settling and play.game.answers.last() is some(place) {
+          <Outline place={place} class="chosen"/>
+        }
+      </Pillow>
+    </div>
 
-  // Until Begin the bars are empty, and their place is in view whenever Begin is.
-  if play.is_link_damaged {
-    <p class="apology" role="alert">"That link doesn’t name a piece, so here’s a new one."</p>
-  } else {
-    <Progress/>
-  }
-  <Prompt/>
+    // Until Begin the bars are empty, and their place is in view whenever Begin is.
+    if play.is_link_damaged {
+      <p class="apology" role="alert">"That link doesn’t name a piece, so here’s a new one."</p>
+    } else {
+      <Progress/>
+    }
+    <Prompt/>
+  </div>
   if play.game.phase == :asking { <Keypad/> }
 }
 
