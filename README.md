@@ -77,7 +77,7 @@ functions, and all that it draws from their answers, is only tested.
   letters and the pointer are tried in Chromium, on every bobbin of every level.
 - Proved, in `keypad.stet`: the letter buttons' grid has a place for each, of at least 44 px each
   way, and fits the room that it's given. There's none only if none would fit. Measuring that room
-  and the bobbins is only tested, in seven windows, and so is what each button answers.
+  and the bobbins is only tested, in ten windows, and so is what each button answers.
 
 **The lace is uncovered with its true gold path.**
 - Proved, in `dye.stet`: whatever you answered, all of the gold thread is dyed gold, and no other is.
@@ -208,8 +208,8 @@ isn't tried.
   After any hold, they wait at least 0.7 s before they move.
 - A bobbin's letter can be typed in either case.
 - At a pause, if the bobbins' heads are under 44 px apart, their letters are also offered as buttons
-  of at least 44 px each way, so long as all of them fit in the window below the pillow and the
-  question.
+  of at least 44 px each way, so long as all of them fit in the window below the question. Where the
+  question is beside the pillow, they have to fit in its column.
 - In a window that's over 640 px wide and too short to have them below the pillow, as on a phone on
   its side, the progress bars, the words and their button go beside it. The bobbins are no smaller for
   that. At 844 by 390, all of it is in view without scrolling.

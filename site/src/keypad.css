@@ -1,4 +1,4 @@
-.keypad { position: fixed; inset: auto 0 0; display: grid; place-content: center }
+.keypad { position: fixed; bottom: 0; display: grid; place-content: center }
 
 /* The gaps are the buttons' own clear borders, so a thumb can't fall between two. */
 .keypad button {

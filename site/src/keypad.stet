@@ -12,7 +12,10 @@ const roomy = 60
 const question = ".prompt [role=status]"
 
 // In any other window, working.css gives all the spare height to the pillow.
-const window_with_room = "(max-width: 40rem), (min-height: 60rem)"
+const window_with_room = "(max-width: 40rem), (max-height: 28.5rem), (min-height: 60rem)"
+
+// The part of the window's foot that the buttons may take up.
+data Room { left: Int, width: Int, height: Int }
 
 // Each button is `width` by `height` pixels.
 data Grid { columns: Int, rows: Int, width: Int, height: Int }
@@ -40,7 +43,7 @@ fn grid_for(buttons: Int, width: Int, height: Int) -> Grid? {
 // It lies over the foot of the window and takes no room in the page, so the pillow stays put.
 pub view Keypad() {
   var may_fit = Window.matches_media(window_with_room)
-  var room: (Int, Int)? = none
+  var room: Room? = none
 
   task follow_question {
     run while @may_fit
@@ -56,13 +59,15 @@ pub view Keypad() {
     }
   }
 
-  (width, height) = @room else return
+  Room { left, width, height } = @room else return
   grid = grid_for(play.lace.bobbins, width, height) else return
 
   <div
     class="keypad"
     role="group"
     aria-label="The bobbins’ letters"
+    style.left="{left}px"
+    style.width="{width}px"
     style.height="{height}px"
     style.grid-template-columns="repeat({grid.columns}, {grid.width}px)"
     style.grid-auto-rows="{grid.height}px"
@@ -73,8 +78,8 @@ pub view Keypad() {
   </div>
 }
 
-// The width and height of the window below the question, unless the bobbins are far enough apart.
-fn room_if_needed() -> (Int, Int)? {
+// The window below the question, unless the bobbins are far enough apart.
+fn room_if_needed() -> Room? {
   (whole, pillow, words) =
     (try page.rect("html"), try page.rect(".pillow"), try page.rect(question))
   if spacing * drawn_scale(play.lace.bobbins, pillow.width, pillow.height) >= F64(thumb) {
@@ -82,5 +87,12 @@ fn room_if_needed() -> (Int, Int)? {
   }
 
   height = F64(Window.size().1) - words.y - words.height
-  (try whole.width.floor().to_int(), try height.floor().to_int())
+
+  // A question that's beside the pillow has only its own column below it.
+  column = if words.x >= pillow.x + pillow.width { words } else { whole }
+  Room {
+    left: try column.x.ceil().to_int(),
+    width: try column.width.floor().to_int(),
+    height: try height.floor().to_int(),
+  }
 }

@@ -4,10 +4,10 @@ import ./player { answer, letters, wait_for_pause }
 
 with test_tabs
 
-fn phone(code: Str) -> BrowserTab {
+fn phone(code: Str, width: Int = 390, height: Int = 800) -> BrowserTab {
   tab = open_blank_tab()
   tab.add_touch_screen()
-  tab.resize(390, 800)
+  tab.resize(width, height)
   tab.visit("/?piece={code}")
   tab.set_frame_rate(20)
   tab
@@ -27,9 +27,10 @@ fn expect_room(tab: BrowserTab, width: Int, height: Int) {
   }
 }
 
-test "on a phone, a pause offers sixteen letters, and the pillow stays put" {
+test "on a phone, either way up, a pause offers sixteen letters, and the pillow stays put" {
   set_time_limit(4m)
-  tab = phone("virtuoso-42")
+  (width, height) = each((390, 800), (844, 390))
+  tab = phone("virtuoso-42", width, height)
   pillow = tab.bounding_box(css(".pillow"))
   tab.tap("Begin")
   for name in ["I", "A", "P", "H", "C"] {
@@ -37,7 +38,7 @@ test "on a phone, a pause offers sixteen letters, and the pillow stays put" {
     wait_for_pause(tab)
     expect offered(tab) == letters and tab.bounding_box(css(".pillow")) == pillow
     expect pillow.y >= 0.0 and tab.count(css(".keypad :focus")) == 0
-    expect_room(tab, 390, 800)
+    expect_room(tab, width, height)
     tab.tap(name)
   }
 
@@ -59,6 +60,9 @@ test "the letters are offered just where the bobbins are close and there's room"
     (320, 400, false),
     (768, 1024, level == "virtuoso"),
     (667, 300, false),
+    (844, 390, true),
+    (1280, 400, true),
+    (844, 480, false),
     (1280, 1200, false),
   ] {
     tab.resize(width, height)
