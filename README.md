@@ -40,6 +40,12 @@ functions, and all that it draws from their answers, is only tested.
     may end where it began.
 - That goes for "New piece", "Move up", a level's button, an address with no `piece` and a damaged
   link. The page draws numbers until one is lively, and says nothing of it. No number's piece changes.
+- Proved, in `lively.stet`: the page's test for a lively piece says yes just when both are true. In a
+  piece that passes it, no stretch has the gold only going back and forth between two places.
+- Proved, in `play.stet`: a piece that's drawn has the level that was asked for, and passes that test.
+- That each of those five ways in uses the drawn piece is only tested. So is that the drawing ends,
+  and that pieces stay varied: of 200 at each level, at least 190 differ, and the gold starts on every
+  letter but the outer two at each side. Over four numbers in five are lively, so there's no wait.
 
 **Every bobbin keeps one thread.**
 - Proved, in `pattern.stet`: a bobbin moves only by trading places with a neighbor. The left one is
@@ -228,7 +234,7 @@ It's in `site/src`, with each file's tests and styles beside it.
 |-|-|
 | Rules | `pattern`, `piece`, `game`, `strands`, `blame`, `review` |
 | The book's rules | `book`, `figures` |
-| Making a piece | `level`, `design`, `link` |
+| Making a piece | `level`, `design`, `lively`, `link` |
 | Shapes, colors and words | `tension`, `lace`, `trim`, `fan`, `dye`, `wording` |
 | State | `play`, `shelf`, `keys`, `sound` |
 | Views | `app`, `working`, `keypad`, `pillow`, `bobbin`, `threads`, `reviewing`, `finished`, `replay`, `help` |
