@@ -130,7 +130,7 @@ review says so.**
 - If the address has a `piece` that names none, even an empty one, the page doesn't guess. It opens a
   new Apprentice's piece, and says so in the place of the empty progress bars, until you press Begin
   or choose another level.
-- This is only tested, on generated links. In six windows, a test sees that the sentence is in view,
+- This is only tested, on generated links. In seven windows, a test sees that the sentence is in view,
   and covers neither the pillow nor Begin.
 
 **Every finished game is in the book exactly once, until 100 newer ones push it out or you empty the
