@@ -28,8 +28,12 @@ either, all still give that piece, with no message. Its games count in the figur
 
 ## The rules that it keeps
 
-The proofs are about values, and stop where a view takes over. What the page passes to the proved
-functions, and all that it draws from their answers, is only tested.
+The proofs cover how the game's moves, verdicts and figures are worked out. Passing your clicks and
+keys to that code, and showing its answers on the screen, is only tested.
+
+A *place* is a lettered spot on the pillow. A *row* is the crossings that are made at one time, and a
+*stretch* is the rows from one pause to the next. The *watched* thread is the gold in the first
+stretch, and after that the one that you chose at the last pause.
 
 **Every piece that the page chooses for you is lively.**
 - The gold *visits* a place if it's there at the start or at the end of a row. A piece is *lively* if
@@ -39,11 +43,13 @@ functions, and all that it draws from their answers, is only tested.
   - In each stretch, it visits at least three places, counting the one where the stretch begins. It
     may end where it began.
 - That goes for "New piece", "Move up", a level's button, an address with no `piece` and a damaged
-  link. The page draws numbers until one is lively, and says nothing of it. No number's piece changes.
+  link. The page tries random numbers until one is lively, and says nothing of it. No number's piece
+  changes, so a link or a kept game can still open a dull one.
 - Proved, in `lively.stet`: the page's test for a lively piece says yes just when both are true. In a
   piece that passes it, no stretch has the gold only going back and forth between two places.
-- Proved, in `play.stet`: a piece that's drawn has the level that was asked for, and passes that test.
-- That each of those five ways in uses the drawn piece is only tested. So is that the drawing ends,
+- Proved, in `play.stet`: a piece that's picked this way has the level that was asked for, and passes
+  that test, which is run on every pick.
+- It's only tested that all five of those pick their piece this way, that a lively number turns up,
   and that pieces stay varied: of 200 at each level, at least 190 differ, and the gold starts on every
   letter but the outer two at each side. Over four numbers in five are lively, so there's no wait.
 
@@ -73,17 +79,18 @@ functions, and all that it draws from their answers, is only tested.
 - The gold has faded from the bobbin, its glow and its thread before anything moves. `test/fade.mjs`
   checks that in `apprentice-42`: at the first frame in which a bobbin has moved, every part of E has
   the same styles as the others.
-- Proved, in `game.stet`: a lace counts as one to hide just when it has this game's crossings, and
-  the game is between Begin and its last answer. That the book then covers it and won't open it is
-  only tested. Another tab's book doesn't know of this game, and isn't covered.
+- Proved, in `game.stet`: from Begin to the last answer, a kept lace is marked for hiding if it has
+  this game's crossings. No other is, and none at any other time. That the book then covers it and
+  won't open it is only tested. Another tab's book doesn't know of this game, and isn't covered.
 
 **Your answer is the bobbin that you point to.**
 - Proved, in `game.stet`: a pause records the place that it's given, and no answer changes later.
 - That a bobbin, its painted letter, its outline and its key all mean that place is only tested. The
   letters and the pointer are tried in Chromium, on every bobbin of every level.
-- Proved, in `keypad.stet`: the letter buttons' grid has a place for each, of at least 44 px each
-  way, and fits the room that it's given. There's none only if none would fit. Measuring that room
-  and the bobbins is only tested, in ten windows, and so is what each button answers.
+- Proved, in `keypad.stet`: in a given room, the letter buttons are laid out whenever they can all
+  fit at 44 px each way. They're never smaller than that, and never overflow it. Measuring the room
+  and deciding that the buttons are needed are only tested, in ten windows, and so is what each
+  button answers.
 
 **The lace is uncovered with its true gold path.**
 - Proved, in `dye.stet`: whatever you answered, all of the gold thread is dyed gold, and no other is.
@@ -109,12 +116,15 @@ functions, and all that it draws from their answers, is only tested.
 
 **A crossing is blamed only if switching threads there leads to your answer. When none does, the
 review says so.**
-- Proved, in `review.stet` and `blame.stet`: the review has a verdict for each answer, in order. Both
-  of those rules hold of each, it never says that no crossing of the watched thread fits when one
-  does, and a right answer is never faulted. It's "on the gold" if the stretch began there, and
-  otherwise "back on the gold".
-- Proved: the crossings that fit are just those where the watched thread and the chosen one meet. A
-  slip lists each of them once, with its true row and place, and which thread went under.
+- A crossing *fits* if it's in that answer's stretch, and switching there from the watched thread
+  leads to the answer. So once you've left the gold, a switch from the gold isn't considered.
+- Proved, in `review.stet` and `blame.stet`: the review has a verdict for each answer, in order. A
+  right answer is never faulted. It's "on the gold" if you were watching the gold, and otherwise "back
+  on the gold". A wrong one is "Still astray" if you kept to the watched thread. Otherwise a crossing
+  that fits is blamed, or if there's none, the verdict is "No crossing to blame".
+- Proved: the crossings that fit are just those of that stretch where the watched thread and the
+  chosen one meet. A slip lists each of them once, with its true row and place, and which thread went
+  under.
 - Proved: the blamed crossing has the highest score of those that fit, and a tie goes to the later
   one. The score is a rule of thumb, which favors a crossing where the watched bobbin went
   underneath, beside other crossings, at speed. It's proved that none of those lowers it. In rows
@@ -137,14 +147,16 @@ review says so.**
 book, unless you're told that it couldn't be saved or read.**
 - Proved, in `book.stet`: each stored game is in the book once, or is pushed out, or is counted as
   unreadable. The book has at most 100, newest first. One is only pushed out of a full book, and
-  never while an older one stays.
+  never while an older one stays. That a sound game is read back as it was saved, and isn't counted
+  as unreadable, is only tested.
 - Proved: a new game's record has the piece, answers and date that it's given, counts as newer than
-  all in the book, and is a repeat just when the book has that piece.
+  all in the book, and is a repeat just when the book has a game of that level and number.
 - Proved, in `app.stet`: the function that empties the book is only called after a yes to a question.
   Stet's proofs about a page's handlers are experimental.
-- Reading and writing the browser's storage is only tested, and so is saving at the last answer and
-  no other time. The tests take in two tabs, a full browser and fifteen kinds of damage. Damage that
-  leaves another possible game, such as an answer of B for A, can't be noticed.
+- Reading and writing the browser's storage is only tested. That includes saving at the last answer
+  and no other time, and deleting only the games that are pushed out. The tests take in two tabs, a
+  full browser and fifteen kinds of damage. Damage that leaves another possible game, such as an
+  answer of B for A, can't be noticed.
 - Each game has a key of its own, so no tab saves over another's. If two tabs finish the same piece
   within a few milliseconds, both are kept, but both may be first tries. `test/crash.mjs` kills
   Chromium a second after a game, and again after the book is emptied, and loses neither change.
