@@ -48,3 +48,50 @@ All of it was in the built site, in headless Chromium. No real phone or other br
 - The book: 14 altered records, storage that's full or blocked, the 101st game, reopening the oldest,
   closing the tab just after a game or after emptying, and going Back to a tab after emptying.
 - The letter buttons in 272 sizes of window, at two levels, and each screen at 844 by 390.
+
+## 8 January 2027, a second look, at 1becd06
+
+One small bug was found. No code has changed since the review above, so its bug and questions stand.
+
+### The bug: on a phone on its side, the notice from "Copy link" hides Begin in the next game
+
+- **Input.** With touch, in a window of 844 by 390, finish `/?piece=virtuoso-42`. Tap "Copy link", and
+  a second later "Same piece again".
+- **Right answer.** Begin is in view. The ticket asks for the words and their button to be wholly in
+  view in that window "from the opening to the last pause", and README.md says that they are. It also
+  keeps a damaged link's sentence out of a toast for this very reason.
+- **What it did.** "Copied. Whoever opens it gets this same piece." covered all of Begin, so the
+  screen showed no way to start, and a tap on Begin's place did nothing. It went after about 5 s.
+- If the browser refuses the copy, that notice stays until it's closed by hand. It covers all of Begin
+  there, and the middle of it upright at 390 by 664. After "New piece" it still gives the old piece's
+  link, and at a pause it lies over most of the letter buttons, in both windows.
+
+### For the owner to decide
+
+1. **Should the lace be legible in a light high-contrast theme?** With forced colors on white, finish
+   `apprentice-6`. The finished lace loses its dark ground, so its plain threads and their letters are
+   cream on white, and can hardly be seen. The pillow, the loupes and a dark theme are fine.
+2. **Should a phone on its side work with large text?** With the browser's font size at 24 px, at 844
+   by 390, the words go below the pillow, though README.md says beside it over 640 px. The page opens
+   scrolled to Begin, with the bobbins' heads and threads above the top of the window.
+3. **Should the letter keys work on a keyboard that isn't Latin?** With Russian or Greek key presses,
+   the keys marked A, B, C and so on do nothing at a pause. The bobbins can still be clicked.
+
+### What was tried
+
+All of it was in the built site, in headless Chromium, with touch, themes and keyboards emulated. No
+real phone or other browser was tried. Nothing else was wrong.
+
+- 96 replays from 24 kept games, of every level and verdict. Each ended with the gold and pink bobbins
+  that its card names. In all 51 slips, the row, letters, turn and upper bobbin agreed with the card.
+- About 2,100 random clicks, taps, keys, scrolls and changes of window, which finished 37 games. There
+  was no panic, each game was saved once, no gold showed during play, and the letter buttons never
+  covered the pillow or the question.
+- Double taps on "Empty the book", "Got it" and "Close", and taps outside a dialog at a pause. None
+  emptied the book or gave an answer, even at 568 by 320, where "Empty it" comes up under the finger.
+- A full book that was open in a second window while the first saved a game, and then emptied it.
+- A game's date in four time zones, from UTC-12 to UTC+14, and a damaged sound setting.
+- Whole games in real time, also with reduced motion, and with the processor six times slower, which
+  made the stretches 15% to 30% longer. Leaving for another page and coming Back held the game.
+- French and Turkish keys, letters with Ctrl, Alt or Meta, holding by Tab and Space, and swiping and
+  zooming the finished lace.
