@@ -19,13 +19,6 @@ tried in Chromium.
     stet prove --thorough
     stet test --thorough --scripts    # needs Chromium
 
-## An open question
-
-Should a dull piece that you ask for by name still be played? For now it is. "I'm never given a dull
-piece" clashes there with two older rules: a link always opens the same piece, and a kept game
-reopens as it was. So a link to `virtuoso-31339`, a kept game of it, and "Same piece again" after
-either, all still give that piece, with no message. Its games count in the figures like any others.
-
 ## The rules that it keeps
 
 The proofs cover how the game's moves, verdicts and figures are worked out. Passing your clicks and
@@ -44,7 +37,10 @@ stretch, and after that the one that you chose at the last pause.
     may end where it began.
 - That goes for "New piece", "Move up", a level's button, an address with no `piece` and a damaged
   link. The page tries random numbers until one is lively, and says nothing of it. No number's piece
-  changes, so a link or a kept game can still open a dull one.
+  changes.
+- A dull piece that you ask for by name still opens, with no message, and its games count in the
+  figures like any others. That goes for a link, as to `virtuoso-31339`, a kept game, and "Same piece
+  again" after either.
 - Proved, in `lively.stet`: the page's test for a lively piece says yes just when both are true. In a
   piece that passes it, no stretch has the gold only going back and forth between two places.
 - Proved, in `play.stet`: a piece that's picked this way has the level that was asked for, and passes
