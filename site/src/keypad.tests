@@ -1,6 +1,6 @@
-import test_tabs { BrowserTab, css, open_blank_tab, wait }
+import test_tabs { BoundingBox, BrowserTab, becomes_true, css, open_blank_tab, wait }
 
-import ./player { answer, letters, wait_for_pause }
+import ./player { heading, letters, wait_for_pause }
 
 with test_tabs
 
@@ -70,4 +70,61 @@ test "the letters are offered just where the bobbins are close and there's room"
     expect offered(tab) == letters[..if is_offered { bobbins } else { 0 }]
     if is_offered { expect_room(tab, width, height) }
   }
+}
+
+// Runs a stretch up to the very frame in which its pause comes, and gives where "Hold" was.
+fn reach_pause(tab: BrowserTab) -> BoundingBox {
+  wait(2s)
+  hold = tab.bounding_box("Hold")
+  expect becomes_true(20s, () => tab.count(css(".choice")) > 0)
+  hold
+}
+
+// Puts a finger on whatever is at this point of the window.
+fn touch(tab: BrowserTab, x: F64, y: F64) {
+  page = tab.bounding_box(css("html"))
+  tab.finger_down(css("html"), x - page.x, y - page.y)
+}
+
+test "taps that are just too late for Hold leave the question open" {
+  set_time_limit(4m)
+  tab = phone("virtuoso-42", 844, 390)
+  tab.tap("Begin")
+  for pause, name in ["I", "A", "E", "P", "E"] {
+    hold = reach_pause(tab)
+    for gap in [120ms, 280ms] {
+      wait(gap)
+      touch(tab, hold.x + hold.width / 2.0, hold.y + hold.height / 2.0)
+      tab.finger_up()
+    }
+
+    wait(2s)
+    expect heading(tab) == "Which bobbin is gold?"
+    expect tab.has_text(css(".prompt"), "Pause {pause + 1} of 5.")
+    tab.tap(name)
+    if pause < 4 { expect heading(tab) == "Keep your eye on {name}." }
+  }
+
+  expect tab.has_text(css(".headline"), "5 of 5 right")
+}
+
+test "the letter buttons wait for half a second, but the bobbins and the keys answer at once" {
+  set_time_limit(120s)
+  tab = phone("apprentice-42", 390, 664)
+  tab.tap("Begin")
+  _ = reach_pause(tab)
+  wait(250ms)
+  tab.tap("E")
+  expect heading(tab) == "Which bobbin is gold?"
+  wait(350ms)
+  tab.tap("H")
+  expect heading(tab) == "Keep your eye on H."
+  _ = reach_pause(tab)
+  wait(100ms)
+  tab.tap("Bobbin C")
+  expect heading(tab) == "Keep your eye on C."
+  _ = reach_pause(tab)
+  wait(100ms)
+  tab.press("e")
+  expect tab.has_text(css(".headline"), "3 of 3 right")
 }
