@@ -1,4 +1,5 @@
-import test_tabs { BoundingBox, BrowserTab, becomes_true, css, open_blank_tab, wait }
+import random
+import test_tabs { BrowserTab, becomes_true, css, open_blank_tab, wait }
 
 import ./player { heading, letters, wait_for_pause }
 
@@ -72,18 +73,9 @@ test "the letters are offered just where the bobbins are close and there's room"
   }
 }
 
-// Runs a stretch up to the very frame in which its pause comes, and gives where "Hold" was.
-fn reach_pause(tab: BrowserTab) -> BoundingBox {
-  wait(2s)
-  hold = tab.bounding_box("Hold")
+// Waits for the very frame in which a pause comes.
+fn reach_pause(tab: BrowserTab) {
   expect becomes_true(20s, () => tab.count(css(".choice")) > 0)
-  hold
-}
-
-// Puts a finger on whatever is at this point of the window.
-fn touch(tab: BrowserTab, x: F64, y: F64) {
-  page = tab.bounding_box(css("html"))
-  tab.finger_down(css("html"), x - page.x, y - page.y)
 }
 
 test "taps that are just too late for Hold leave the question open" {
@@ -91,10 +83,12 @@ test "taps that are just too late for Hold leave the question open" {
   tab = phone("virtuoso-42", 844, 390)
   tab.tap("Begin")
   for pause, name in ["I", "A", "E", "P", "E"] {
-    hold = reach_pause(tab)
+    wait(2s)
+    hold = tab.bounding_box("Hold")
+    reach_pause(tab)
     for gap in [120ms, 280ms] {
       wait(gap)
-      touch(tab, hold.x + hold.width / 2.0, hold.y + hold.height / 2.0)
+      tab.finger_down(css("html"), hold.x + hold.width / 2.0, hold.y + hold.height / 2.0)
       tab.finger_up()
     }
 
@@ -112,19 +106,104 @@ test "the letter buttons wait for half a second, but the bobbins and the keys an
   set_time_limit(120s)
   tab = phone("apprentice-42", 390, 664)
   tab.tap("Begin")
-  _ = reach_pause(tab)
+  reach_pause(tab)
   wait(250ms)
   tab.tap("E")
   expect heading(tab) == "Which bobbin is gold?"
   wait(350ms)
   tab.tap("H")
   expect heading(tab) == "Keep your eye on H."
-  _ = reach_pause(tab)
+  reach_pause(tab)
   wait(100ms)
   tab.tap("Bobbin C")
   expect heading(tab) == "Keep your eye on C."
-  _ = reach_pause(tab)
+  reach_pause(tab)
   wait(100ms)
   tab.press("e")
   expect tab.has_text(css(".headline"), "3 of 3 right")
+}
+
+// A press on the place of "Hold". It lands this long into a pause, or before it if that's none.
+// `across` and `down` are shares of that place's width and height.
+data LatePress { lands: Duration?, stays: Duration, across: F64 = 0.5, down: F64 = 0.5 }
+
+// Runs a stretch, makes the press as it ends, and then answers B.
+fn expect_no_answer(tab: BrowserTab, press: LatePress, is_mouse: Bool) {
+  wait(2s)
+  (hold, page) = (tab.bounding_box("Hold"), tab.bounding_box(css("html")))
+  x = hold.x - page.x + 4.0 + (hold.width - 8.0) * press.across
+  y = hold.y - page.y + 4.0 + (hold.height - 8.0) * press.down
+  if press.lands is some(delay) {
+    reach_pause(tab)
+    wait(delay)
+  }
+
+  if is_mouse {
+    tab.point_at(css("html"), x, y)
+    tab.pointer_down()
+  } else {
+    tab.finger_down(css("html"), x, y)
+  }
+
+  if press.lands is none { reach_pause(tab) }
+  wait(press.stays)
+  if is_mouse { tab.pointer_up() } else { tab.finger_up() }
+
+  // Space would press a button that had been left with the focus.
+  wait(600ms)
+  tab.press("space")
+  expect heading(tab) == "Which bobbin is gold?" and tab.bounding_box(css(".keypad")).overlaps(hold)
+  tab.tap("B")
+}
+
+// Each press takes a stretch in Chromium, so they're drawn for the pauses of a few games.
+test "no press that's meant for Hold gives an answer, and the next tap does" {
+  set_time_limit(4m)
+  (level, width, height) = each(
+    ("virtuoso", 844, 390),
+    ("apprentice", 390, 664),
+    ("lacemaker", 375, 667),
+    ("virtuoso", 1280, 400),
+  )
+  var dice = random.new(u64(width))
+  tab = phone("{level}-42", width, height)
+  tab.tap("Begin")
+  pauses = tab.count(css(".pause"))
+  for _ in 0..pauses {
+    (lands, stays) = (1ms * dice.below(500), 1ms * dice.below(600))
+    press = LatePress { lands, stays, across: dice.float(), down: dice.float() }
+    expect_no_answer(tab, press, dice.below(3) == 0)
+  }
+
+  expect tab.texts(css(".outcome")).map(it => it[10..11]).join("") == "B".repeat(pauses)
+}
+
+test "a press that begins too soon gives no answer, however late it ends" {
+  set_time_limit(4m)
+  is_mouse = each(false, true)
+  tab = phone("virtuoso-42", 844, 390)
+  tab.tap("Begin")
+  for press in [
+    LatePress { lands: none, stays: 600ms },
+    LatePress { lands: 0ms, stays: 0ms },
+    LatePress { lands: 0ms, stays: 600ms },
+    LatePress { lands: 490ms, stays: 0ms },
+    LatePress { lands: 490ms, stays: 100ms },
+  ] {
+    expect_no_answer(tab, press, is_mouse)
+  }
+
+  expect tab.texts(css(".outcome")).map(it => it[10..11]).join("") == "BBBBB"
+}
+
+test "Enter on a letter button waits for half a second too" {
+  set_time_limit(120s)
+  tab = phone("apprentice-42")
+  tab.tap("Begin")
+  reach_pause(tab)
+  wait(490ms)
+  tab.press_in("E", "enter")
+  wait(20ms)
+  tab.press_in("H", "enter")
+  expect tab.texts(css(".pause")) == ["H", "?", "?"]
 }
