@@ -88,6 +88,12 @@ stretch, and after that the one that you chose at the last pause.
   and deciding that the buttons are needed are only tested, in ten windows, and so is what each
   button answers.
 
+**A tap on the place of "Hold", up to half a second after it has gone, never gives an answer.**
+- For the first half second of each pause, the letter buttons give no answer, and such a tap isn't
+  remembered. A tap goes by when it lands, however late it lifts. The bobbins and the keys answer at
+  once.
+- This is only tested, with fingers and the mouse, in four windows.
+
 **The lace is uncovered with its true gold path.**
 - Proved, in `dye.stet`: whatever you answered, all of the gold thread is dyed gold, and no other is.
   Pink goes only on a thread that you watched, up to the slip, or that you chose, from the slip on.

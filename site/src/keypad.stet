@@ -9,6 +9,9 @@ import ./play
 const thumb = 44
 const roomy = 60
 
+// The buttons come up where "Hold" was, so a press this soon may have been meant for that.
+const too_soon = 500ms
+
 const question = ".prompt [role=status]"
 
 // In any other window, working.css gives all the spare height to the pillow.
@@ -44,6 +47,15 @@ fn grid_for(buttons: Int, width: Int, height: Int) -> Grid? {
 pub view Keypad() {
   var may_fit = Window.matches_media(window_with_room)
   var room: Room? = none
+  var is_ready = false
+
+  // A press goes by when it began, since its click only comes when the finger lifts.
+  var was_ready_when_pressed = false
+
+  task get_ready {
+    await sleep(too_soon)
+    @is_ready = true
+  }
 
   task follow_question {
     run while @may_fit
@@ -57,6 +69,12 @@ pub view Keypad() {
       @may_fit = Window.matches_media(window_with_room)
       @room = if @may_fit { room_if_needed() } else { none }
     }
+  }
+
+  // A click that comes from a key or a screen reader has no count, and may have had no press.
+  fn answer(place: Int, click: PointerEvent) {
+    may_answer = if click.click_count == 0 { @is_ready } else { @was_ready_when_pressed }
+    if may_answer { play.point_to(place) }
   }
 
   Room { left, width, height } = @room else return
@@ -73,7 +91,15 @@ pub view Keypad() {
     style.grid-auto-rows="{grid.height}px"
   >
     for place in 0..play.lace.bobbins {
-      <button class="plain" on.click={play.point_to(place)}>{letter(place)}</button>
+      // A press that's too soon doesn't take the focus either, or Space would then answer with it.
+      <button
+        class="plain"
+        on.pointerdown={@was_ready_when_pressed = @is_ready}
+        on.mousedown={if not @was_ready_when_pressed { event.prevent_default() }}
+        on.click={answer(place, event)}
+      >
+        {letter(place)}
+      </button>
     }
   </div>
 }

@@ -40,6 +40,7 @@ test "on a phone, either way up, a pause offers sixteen letters, and the pillow 
     expect offered(tab) == letters and tab.bounding_box(css(".pillow")) == pillow
     expect pillow.y >= 0.0 and tab.count(css(".keypad :focus")) == 0
     expect_room(tab, width, height)
+    wait(500ms)
     tab.tap(name)
   }
 
