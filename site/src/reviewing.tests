@@ -2,7 +2,9 @@ import test_tabs { BrowserTab, css, open_tab, wait }
 
 import ./link { design_of }
 import ./piece { Piece }
-import ./player { gold_thread, heading, letters, numbers_in, place_of, wait_for_pause }
+import ./player {
+  gold_thread, heading, letters, numbers_in, place_of, play_through, wait_for_pause,
+}
 import ./watching { Crossing, crossings_in, trace_lace, watch_stretch }
 
 with test_tabs
@@ -126,4 +128,24 @@ test "the review's buttons can't be pressed in the moment after the last answer"
   expect tab.attribute(css(".summary .row"), "inert") is not none
   wait(1s)
   expect tab.attribute(css(".summary .row"), "inert") is none
+}
+
+fn notices(tab: BrowserTab) -> List<Text> { tab.texts(css(".toast > span")) }
+
+const copied = "Copied. Whoever opens it gets this same piece."
+
+test "the notice from Copy link doesn't hide Begin in the next game" {
+  set_time_limit(120s)
+  (width, height) = each((844, 390), (1280, 720))
+  tab = open_tab("/?piece=virtuoso-42")
+  tab.resize(width, height)
+  play_through(tab, ["I", "A", "E", "P", "E"])
+  tab.click("Copy link")
+  wait(1s)
+  expect notices(tab) == [copied]
+  tab.click("Same piece again")
+  begin = tab.bounding_box("Begin")
+  expect notices(tab).is_empty() and begin.y >= 0.0 and begin.y + begin.height <= F64(height)
+  tab.tap("Begin")
+  expect heading(tab) == "Keep your eye on F."
 }
