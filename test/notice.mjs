@@ -17,6 +17,21 @@ function notices() {
   return [...document.querySelectorAll(".toast > span")].map((it) => it.textContent);
 }
 
+// Whatever shows on the page, other than its header and its screen.
+function leftovers() {
+  return [...document.body.querySelectorAll(":not(header, header *, main, main *)")]
+    .filter((it) => it.checkVisibility() && it.children.length === 0 && it.textContent)
+    .map((it) => it.textContent);
+}
+
+// Makes an older game like the one that's saved, of another piece.
+function keepAnotherGame() {
+  const key = Object.keys(localStorage).find((it) => it.includes("book/"));
+  const game = JSON.parse(localStorage[key]);
+  localStorage[key] = JSON.stringify({ ...game, serial: 2 });
+  localStorage[`${key}-1`] = JSON.stringify({ ...game, design: { ...game.design, number: 42 } });
+}
+
 await withTab("/?piece=apprentice-6", async (tab) => {
   async function press(...names) {
     for (const name of names) {
@@ -30,6 +45,17 @@ await withTab("/?piece=apprentice-6", async (tab) => {
     await tab.wait(20);
   }
 
+  async function copy(isWilling) {
+    await press("Copy link");
+    await answerCopy(isWilling);
+  }
+
+  async function openKept(nth) {
+    await press("Sample book");
+    await tab.run((nth) => document.querySelectorAll(".swatch")[nth].click(), nth);
+    await tab.wait(20);
+  }
+
   await tab.run(takeOverClipboard);
   await press("Begin");
   for (const letter of "BGC") {
@@ -40,11 +66,46 @@ await withTab("/?piece=apprentice-6", async (tab) => {
 
   const link = await tab.run(() => `${location.origin}/?piece=apprentice-6`);
   const refused = `This browser wouldn’t copy it. The link is ${link}`;
-  await press("Copy link");
-  await answerCopy(false);
+  await copy(false);
   await tab.wait(60_000);
   await press("Sample book", "Close");
   assert.deepEqual(await tab.run(notices), [refused]);
   await press("New piece");
   assert.deepEqual(await tab.run(notices), []);
+
+  await tab.run(keepAnotherGame);
+  await openKept(0);
+  await tab.wait(1000);
+  await copy(true);
+  await tab.wait(4800);
+  assert.deepEqual(await tab.run(notices), ["Copied. Whoever opens it gets this same piece."]);
+  await tab.wait(400);
+  assert.deepEqual(await tab.run(notices), []);
+
+  const buttons = ["Same piece again", "New piece", "Move up to Lacemaker", "Lacemaker", "Virtuoso"];
+  const waysOut = [
+    ...buttons.map((name) => [name, () => press(name)]),
+    ["this game in the book", () => openKept(0)],
+    ["another game in the book", () => openKept(1)],
+  ];
+
+  // Each list has whether the browser made each copy. It may answer one more after the review is left.
+  for (const [way, leave] of waysOut) {
+    for (const [copies, lateCopy] of [[[true]], [[false]], [[false, true, false]], [[], true], [[], false]]) {
+      const story = `After ${way}, with copies [${copies}] and then ${lateCopy ?? "no more"}`;
+      for (const isWilling of copies) await copy(isWilling);
+      if (lateCopy !== undefined) await press("Copy link");
+      assert.equal((await tab.run(notices)).length, copies.length, story);
+      assert.equal((await tab.run(leftovers)).length > 0, copies.length > 0, story);
+
+      await leave();
+      if (lateCopy !== undefined) await answerCopy(lateCopy);
+      assert.deepEqual(await tab.run(leftovers), [], `${story}, something is left.`);
+
+      // Nor does it come back with the next review.
+      await openKept(0);
+      await tab.wait(800);
+      assert.deepEqual(await tab.run(leftovers), [], `${story}, something came back.`);
+    }
+  }
 });
