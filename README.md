@@ -134,6 +134,11 @@ review says so.**
 - Turning verdicts into words, rings and pins is only tested. `auditing.tests` works out every card,
   ring, pin and color from the drawn lace, for four games that take in every level and verdict.
 
+**Nothing that's left from a review ever covers a game.**
+- "Copy link" gives a notice, which lasts 5 s, or until it's closed if the browser refused the copy.
+  Either goes as soon as you leave its review, by any way. Just looking in the book doesn't leave it.
+- This is only tested. `test/notice.mjs` leaves by each way, even before the browser has answered.
+
 **A link always opens the same piece.**
 - This is only tested. `link.tests` has fingerprints of about 200 pieces of each level, so a change
   to the pattern maker, the levels or Stet's random numbers fails there.
@@ -250,7 +255,7 @@ It's in `site/src`, with each file's tests and styles beside it.
 | The book's rules | `book`, `figures` |
 | Making a piece | `level`, `design`, `lively`, `link` |
 | Shapes, colors and words | `tension`, `lace`, `trim`, `fan`, `dye`, `wording` |
-| State | `play`, `shelf`, `keys`, `sound` |
+| State | `play`, `shelf`, `keys`, `sound`, `copying` |
 | Views | `app`, `working`, `keypad`, `pillow`, `bobbin`, `threads`, `reviewing`, `finished`, `replay`, `help` |
 | The book's views | `leafing`, `swatch`, `standing` |
 

@@ -2,6 +2,7 @@
 import router
 
 import ./book { Kept }
+import ./copying
 import ./design { Design, highest_number }
 import ./game { Game }
 import ./lace { Lace }
@@ -64,7 +65,9 @@ fn start(chosen: Design) {
   start_again()
 }
 
+// Every way out of a review comes through here.
 pub fn start_again() {
+  copying.take_down_notices()
   @game = Game(@piece)
   @is_held = false
   @is_unsaved = false

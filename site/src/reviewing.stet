@@ -1,11 +1,9 @@
 // The screen that follows a game.
-import browser
 import icons { Icon }
-import widgets/toasts
 
+import ./copying
 import ./dye { Dyed, followed_at_pause, revealed }
 import ./finished { FinishedLace, Legend, Loupe }
-import ./link { code_of }
 import ./play
 import ./replay { Replay }
 import ./review { Finding, review }
@@ -52,7 +50,13 @@ view Summary(findings: [Finding], is_ready: Bool) {
       </p>
     </div>
     <div class="row" inert={not is_ready}>
-      <button class="ghost" on.click={await copy_link()}>"Copy link"</button>
+      <button
+        class="ghost"
+        aria-busy={copying.copy_link.running}
+        on.click={copying.copy_link(play.design)}
+      >
+        "Copy link"
+      </button>
       <button class="ghost" on.click={play.start_again()}>"Same piece again"</button>
       if right == findings.size and level.harder() is some(harder) {
         <button class="ghost" on.click={play.start_new(level)}>"New piece"</button>
@@ -64,20 +68,6 @@ view Summary(findings: [Finding], is_ready: Bool) {
       }
     </div>
   </div>
-}
-
-fn copy_link() {
-  here = window.location
-  address = "{here.origin}{here.pathname}?piece={code_of(play.design)}"
-  if await Clipboard.write(address) {
-    toasts.show("Copied. Whoever opens it gets this same piece.")
-  } else {
-    toasts.show(
-      "This browser wouldn’t copy it. The link is {address}",
-      kind: :warning,
-      duration: 0s,
-    )
-  }
 }
 
 view FindingCard(finding: Finding, dyed: [Dyed], last_followed: Int?) {

@@ -146,6 +146,7 @@ test "the notice from Copy link doesn't hide Begin in the next game" {
   tab.click("Same piece again")
   begin = tab.bounding_box("Begin")
   expect notices(tab).is_empty() and begin.y >= 0.0 and begin.y + begin.height <= F64(height)
+  expect tab.is_focused("Begin")
   tab.tap("Begin")
   expect heading(tab) == "Keep your eye on F."
 }
