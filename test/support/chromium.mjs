@@ -114,11 +114,15 @@ async function openTab(browser, url) {
     return result.value;
   }
 
+  async function visit(address) {
+    await send("Page.navigate", { url: new URL(address, url).href });
+    await run(() => clock.until(() => document.querySelector(".pillow")));
+    await send("Animation.setPlaybackRate", { playbackRate: 0 });
+  }
+
   await send("Page.enable");
   await send("Page.addScriptToEvaluateOnNewDocument", { source: `(${installClock})()` });
-  await send("Page.navigate", { url });
-  await run(() => clock.until(() => document.querySelector(".pillow")));
-  await send("Animation.setPlaybackRate", { playbackRate: 0 });
+  await visit(url);
   return {
     run,
     send,
@@ -126,6 +130,10 @@ async function openTab(browser, url) {
     click: (name) => run(click, name),
     heading: () => run(() => document.querySelector("main h2").textContent),
     poses: () => run(poses),
+    visit,
+    settle: () => run(() => clock.settle()),
+    resize: (width, height) =>
+      send("Emulation.setDeviceMetricsOverride", { width, height, deviceScaleFactor: 1, mobile: false }),
   };
 }
 

@@ -3,6 +3,7 @@
 export function installClock() {
   const frameMillis = 20;
   const realTimeout = window.setTimeout.bind(window);
+  const realFrame = window.requestAnimationFrame.bind(window);
   const start = Date.now();
   const pending = new Map();
   let now = 0;
@@ -28,6 +29,14 @@ export function installClock() {
 
         // This lets the page finish what the frame began.
         await scheduler.postTask(() => {});
+      }
+    },
+
+    // Lets the browser lay the page out and tell it what has moved, and lets the page answer.
+    async settle() {
+      for (let round = 0; round < 3; round++) {
+        await new Promise(realFrame);
+        await this.wait(frameMillis);
       }
     },
 
