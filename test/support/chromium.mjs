@@ -114,10 +114,14 @@ async function openTab(browser, url) {
     return result.value;
   }
 
-  async function visit(address) {
-    await send("Page.navigate", { url: new URL(address, url).href });
+  async function opened() {
     await run(() => clock.until(() => document.querySelector(".pillow")));
     await send("Animation.setPlaybackRate", { playbackRate: 0 });
+  }
+
+  async function visit(address) {
+    await send("Page.navigate", { url: new URL(address, url).href });
+    await opened();
   }
 
   await send("Page.enable");
@@ -131,6 +135,12 @@ async function openTab(browser, url) {
     heading: () => run(() => document.querySelector("main h2").textContent),
     poses: () => run(poses),
     visit,
+    async reload() {
+      await run(() => (window.isOld = true));
+      await send("Page.reload");
+      while (await run(() => window.isOld).catch(() => true));
+      await opened();
+    },
     settle: () => run(() => clock.settle()),
     resize: (width, height) =>
       send("Emulation.setDeviceMetricsOverride", { width, height, deviceScaleFactor: 1, mobile: false }),
