@@ -191,9 +191,9 @@ tested. For sound, just the switch is tested, and that opening a kept game is si
 took about 0.2 s.
 
 A page test can't see colors, fades or the window's focus, so the scripts in `test/` open the built
-site in headless Chromium. They read the styles that it has worked out, and not its pixels, in one
-size of window. The page runs on their clock, which moves frames, timers and fades together, 20 ms at
-a time. `test/focus.mjs` checks that losing the focus holds the bobbins while the window stays in
+site in headless Chromium. They read the styles that it has worked out, and not its pixels, mostly in
+one size of window. The page runs on their clock, which moves frames, timers and fades together, 20 ms
+at a time. `test/focus.mjs` checks that losing the focus holds the bobbins while the window stays in
 view. There an iframe takes the focus, which gives the window a real `blur`. Switching to another app
 isn't tried.
 
@@ -237,7 +237,12 @@ isn't tried.
   question is beside the pillow, they have to fit in its column.
 - In a window that's over 640 px wide and too short to have them below the pillow, as on a phone on
   its side, the progress bars, the words and their button go beside it. The bobbins are no smaller for
-  that. At 844 by 390, all of it is in view without scrolling.
+  that.
+- At 844 by 390, with the browser's font at any size from 16 to 24 px, the bobbins, their letters, the
+  words and their button are all in view together, from the opening to the last pause, without your
+  scrolling. Above 16 px, the title and the buttons beside it may be scrolled out of view, and the
+  text stays larger than at 16. The page scrolls to the game when a piece opens, the phone is turned
+  or the font changes. `test/large_text.mjs` tries each size, and whole games at 18, 20 and 24 px.
 - The finished lace has its loose ends lettered by place, at both ends, and each pause's line names
   the row that it follows.
 - Tooltips are off during a stretch, since one would take the Escape that holds the bobbins.
@@ -256,7 +261,7 @@ It's in `site/src`, with each file's tests and styles beside it.
 | Making a piece | `level`, `design`, `lively`, `link` |
 | Shapes, colors and words | `tension`, `lace`, `trim`, `fan`, `dye`, `wording` |
 | State | `play`, `shelf`, `keys`, `sound`, `copying` |
-| Views | `app`, `working`, `keypad`, `pillow`, `bobbin`, `threads`, `reviewing`, `finished`, `replay`, `help` |
+| Views | `app`, `working`, `framing`, `keypad`, `pillow`, `bobbin`, `threads`, `reviewing`, `finished`, `replay`, `help` |
 | The book's views | `leafing`, `swatch`, `standing` |
 
 It uses Stet's look, icons, dialog, toasts, tooltips, shortcuts, list_keys and extra/zoomable. It

@@ -66,11 +66,41 @@ progress { flex: 1; min-width: 0; height: 3px; background: var(--border) }
 }
 
 /* A phone on its side is too short for the words to go below the pillow, so they go beside it. The
-   sixteen bobbins need 23.1rem to be as large as the pillow's least height, 15rem, lets them be. */
-@media (width > 40rem) and (height <= 28.5rem) {
-  .working { grid-template: auto minmax(0, 1fr) / minmax(23.1rem, 1fr) minmax(0, 17rem) }
-  .stage { grid-row: span 2; height: auto; min-height: 15rem; contain: size }
+   sixteen bobbins need 23.1rem to be as large as the pillow's least height, 15rem, lets them be.
+   The window doesn't grow with the browser's font, so neither may these lengths, past 16 px. */
+@media (width > min(40rem, 640px)) and (height <= 28.5rem) {
+  .working {
+    --words: min(17rem, max(272px, 34vw));
+    grid-template: auto minmax(0, 1fr) / minmax(min(23.1rem, 370px), 1fr) minmax(0, var(--words));
+    gap: min(1rem, 16px);
+    scroll-margin: 12px;
+  }
+
+  /* With any font over 16 px, the game takes height from the header, which framing.stet scrolls away. */
+  .stage {
+    --wanted: clamp(15rem, (1rem - 16px) * 320, 320px);
+    grid-row: span 2;
+    height: auto;
+    min-height: clamp(min(15rem, 240px), 100dvh - 24px, var(--wanted));
+    margin-inline: 0;
+    contain: size;
+  }
+
+  .stage :global(.pillow.velvet) { max-height: none; border-radius: 1.25rem }
   .progress { gap: 0.2rem }
-  .prompt { flex-direction: column; align-items: stretch; gap: 0.5rem; height: auto; contain: size }
-  .prompt h2 { font-size: 1.45rem }
+  .apology { padding-inline: min(0.75rem, 12px); font-size: min(0.9rem, 17px) }
+
+  .prompt {
+    flex-direction: column;
+    align-items: stretch;
+    justify-content: space-between;
+    gap: 0.5rem;
+    height: auto;
+    text-align: start;
+    contain: size;
+  }
+
+  .prompt h2 { font-size: min(1.45rem, 1rem + 8px) }
+  .prompt p { line-height: min(1.42em, 1em + 7px) }
+  .prompt button { min-height: min(3rem, 48px) }
 }

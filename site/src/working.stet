@@ -1,5 +1,6 @@
 // The screen on which the game is played.
 import ./fan { letter, resting_pose }
+import ./framing { KeepInView }
 import ./keypad { Keypad }
 import ./pillow { Cover, Pillow }
 import ./play
@@ -10,7 +11,7 @@ pub view Working() {
   // Once the game has begun, nothing that's drawn says which thread is gold.
   live dyed: List<Dyed> = if play.game.phase == :showing { [gilded(play.piece)] } else { [] }
 
-  <div class="working">
+  <div id="game" class="working">
     <div class="stage">
       (row, share) = play.game.moment()
       <Pillow lace={play.lace} row={row} share={share} dyed={@dyed}>
@@ -32,6 +33,7 @@ pub view Working() {
     }
     <Prompt/>
   </div>
+  <KeepInView id="game"/>
   if play.game.phase == :asking { <Keypad/> }
 }
 
