@@ -102,6 +102,8 @@ stretch, and after that the one that you chose at the last pause.
 - Gold, pink and plain thread are shown in those three colors. The page tests know a thread's color
   by its label. `test/colors.mjs` checks each label's exact color in one game: on the pillow, and in
   the lace, the loupes, the legend and a replay. It wouldn't notice something drawn over them.
+- In a high-contrast theme, every drawing keeps its colors and has a dark ground. `test/contrast.mjs`
+  checks that on white and on black, from pictures of each screen of one game.
 
 **A replay never has two pink bobbins, apart from a fade. If it ends with one, you chose that one.**
 - Until halfway through the slip's row, the pink bobbin is the one that you watched, or none if that
@@ -191,9 +193,9 @@ tested. For sound, just the switch is tested, and that opening a kept game is si
 took about 0.2 s.
 
 A page test can't see colors, fades or the window's focus, so the scripts in `test/` open the built
-site in headless Chromium. They read the styles that it has worked out, and not its pixels, mostly in
-one size of window. The page runs on their clock, which moves frames, timers and fades together, 20 ms
-at a time. `test/focus.mjs` checks that losing the focus holds the bobbins while the window stays in
+site in headless Chromium. Most read the styles that it has worked out, and not its pixels, in one
+size of window. The page runs on their clock, which moves frames, timers and fades together, 20 ms at
+a time. `test/focus.mjs` checks that losing the focus holds the bobbins while the window stays in
 view. There an iframe takes the focus, which gives the window a real `blur`. Switching to another app
 isn't tried.
 

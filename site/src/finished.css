@@ -57,3 +57,10 @@
 
 .legend li { display: flex; align-items: center; gap: 0.35rem; margin: 0 }
 .legend svg { width: 1.3rem; overflow: visible }
+
+/* A high-contrast theme leaves the threads their colors, so a light one mustn't take their ground. */
+@media (forced-colors: active) and (prefers-color-scheme: light) {
+  .finished { forced-color-adjust: none }
+  .finished :global(button) { forced-color-adjust: auto }
+  .legend svg { border-radius: 0.2rem; background: var(--night); box-shadow: 0 0 0 2px var(--night) }
+}
