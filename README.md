@@ -233,7 +233,10 @@ isn't tried.
   pleasure.
 - The bobbins are also held if you leave the window, even if it stays in view, or open the help.
   After any hold, they wait at least 0.7 s before they move.
-- A bobbin's letter can be typed in either case.
+- A bobbin's letter can be typed in either case. A key that types in another alphabet means the
+  letter that's in its place on a US keyboard. A key that types a Latin letter means just what it
+  types, wherever it is, so one with an accent answers nothing. Nor does any key with Ctrl, Alt or
+  Meta held. `test/keyboards.mjs` tries ten keyboards.
 - At a pause, if the bobbins' heads are under 44 px apart, their letters are also offered as buttons
   of at least 44 px each way, so long as all of them fit in the window below the question. Where the
   question is beside the pillow, they have to fit in its column.

@@ -1,3 +1,4 @@
+import unicode
 import widgets/shortcuts { Command, Listener }
 
 import ./fan { letter }
@@ -10,13 +11,30 @@ var listener = Listener()
 pub fn press(event: KeyEvent) {
   // A letter that's still held down from the last pause isn't an answer to this one.
   if event.repeat { return }
-  match @listener.press(event, commands()) {
+  match @listener.press(KeyEvent { ..event, key: meant(event.key, event.code) }, commands()) {
     some(:point_to(place)) => play.point_to(place)
     some(:hold) => play.hold()
     some(:carry_on) => play.carry_on()
     none => {}
   }
 }
+
+// A key that types in another alphabet means the letter that's in its place on a US keyboard.
+fn meant(typed: Str, code: Str) -> Text {
+  match code.strip_prefix("Key") {
+    some(place) if typed.chars.any(is_of_another_alphabet) => place.lower_ascii()
+    else => typed
+  }
+}
+
+// This goes by script, since a Hindi or Thai key may type a vowel's mark, which isn't a letter.
+fn is_of_another_alphabet(typed: Char) -> Bool {
+  is_latin_accent = '\u{300}' <= typed <= '\u{36f}'
+  not is_latin_accent and unicode.script(typed) is not :latin | :common | :unknown
+}
+
+// The second is Arabic's short i, which has no script of its own.
+expect [meant("С", "KeyC"), meant("\u{650}", "KeyA"), meant("ж", "Semicolon")] == ["c", "a", "ж"]
 
 fn commands() -> List<Command<Key>> {
   if play.is_held {
