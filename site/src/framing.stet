@@ -35,4 +35,6 @@ pub view KeepInView(id: Str) {
 }
 
 // Whether the browser's font is 17 px or more, which makes the window that many fewer rems wide.
-fn is_text_large() -> Bool { Window.matches_media("(width < {F64(Window.size().0) / 16.5}rem)") }
+fn is_text_large() -> Bool {
+  Window.matches_media("(width < {F64(Window.size().0) / 16.5}rem)")
+}
