@@ -192,12 +192,13 @@ tested. For sound, just the switch is tested, and that opening a kept game is si
 `test/book.mjs` checks that a book of 100 Virtuoso's pieces opens with under a second's work. It
 took about 0.2 s.
 
-A page test can't see colors, fades or the window's focus, so the scripts in `test/` open the built
-site in headless Chromium. Most read the styles that it has worked out, and not its pixels, in one
-size of window. The page runs on their clock, which moves frames, timers and fades together, 20 ms at
-a time. `test/focus.mjs` checks that losing the focus holds the bobbins while the window stays in
-view. There an iframe takes the focus, which gives the window a real `blur`. Switching to another app
-isn't tried.
+A page test can't see colors, fades or the window's focus, or change the font's size, the keyboard or
+the clipboard's answer. So the scripts in `test/` open the built site in headless Chromium, where
+fonts, themes and keyboards are emulated. Most read the styles that it has worked out, and not its
+pixels, in one size of window. The page runs on their clock, which moves frames, timers and fades
+together, 20 ms at a time. `test/focus.mjs` checks that losing the focus holds the bobbins while the
+window stays in view. There an iframe takes the focus, which gives the window a real `blur`. Switching
+to another app isn't tried.
 
 ## The sample book
 

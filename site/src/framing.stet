@@ -34,7 +34,7 @@ pub view KeepInView(id: Str) {
   }
 }
 
-// Whether the browser's font is 17 px or more, which makes the window that many fewer rems wide.
+// Whether a rem is 17 px or more. A media query can only tell that from the window's width in rems.
 fn is_text_large() -> Bool {
   Window.matches_media("(width < {F64(Window.size().0) / 16.5}rem)")
 }
