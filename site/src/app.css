@@ -15,10 +15,10 @@ main { display: grid; grid-template-columns: minmax(0, 1fr); gap: 1rem }
 }
 
 /* On a phone on its side, the game gets all the height that the header leaves (see working.css). */
-@media (width > min(40rem, 640px)) and (height <= 28.5rem) {
+@media (width > 40rem) and (height <= 28.5rem), (width > 640px) and (height <= 28.5rem) {
   .page { display: flex; flex-direction: column; min-height: 100dvh; padding-inline: min(1.5rem, 24px) }
   main { flex: 1 }
 }
 
 /* There a larger font mustn't shrink the title, which has 2rem in such a window at 16 px. */
-@media (832px < width <= 52rem) and (height <= 28.5rem) { h1 { font-size: calc(1rem + 16px) } }
+@media (width > 832px) and (width <= 52rem) and (height <= 28.5rem) { h1 { font-size: calc(1rem + 16px) } }

@@ -3,8 +3,8 @@ import page
 
 import ./play
 
-// This is where working.css puts the words beside the pillow.
-const phone_on_its_side = "(width > min(40rem, 640px)) and (height <= 28.5rem)"
+// With large text, this is where working.css puts the words beside the pillow.
+const phone_on_its_side = "(min-width: 641px) and (max-height: 28.5rem)"
 
 // Scrolls to the game when a piece opens, the phone is turned or the font's size changes. It draws
 // nothing.

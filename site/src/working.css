@@ -67,8 +67,9 @@ progress { flex: 1; min-width: 0; height: 3px; background: var(--border) }
 
 /* A phone on its side is too short for the words to go below the pillow, so they go beside it. The
    sixteen bobbins need 23.1rem to be as large as the pillow's least height, 15rem, lets them be.
-   The window doesn't grow with the browser's font, so neither may these lengths, past 16 px. */
-@media (width > min(40rem, 640px)) and (height <= 28.5rem) {
+   The window doesn't grow with the browser's font, so neither may these lengths, past 16 px.
+   A min() in the query would be shorter, but would send every page test to Chromium. */
+@media (width > 40rem) and (height <= 28.5rem), (width > 640px) and (height <= 28.5rem) {
   .working {
     --words: min(17rem, max(272px, 34vw));
     grid-template: auto minmax(0, 1fr) / minmax(min(23.1rem, 370px), 1fr) minmax(0, var(--words));
