@@ -258,7 +258,8 @@ to another app isn't tried.
 
 ## The code
 
-It's in `site/src`, with each file's tests and styles beside it.
+It's in `site/src`, with each file's tests and styles beside it. The four `.tests` files in
+`site/src/support` hold no tests, only the helpers that tests share.
 
 | Part | Files |
 |-|-|

@@ -2,8 +2,8 @@
 // It uses none of the page's own code.
 import test_tabs { BrowserTab, css, open_tab, wait }
 
-import ./player { answer, bobbin_dye, gold_thread, heading, letters, numbers_in }
-import ./watching { Stroke, crossings_in, loose_ends, trace_lace }
+import ./support/player { answer, bobbin_dye, gold_thread, heading, letters, numbers_in }
+import ./support/watching { Stroke, crossings_in, loose_ends, trace_lace }
 
 with test_tabs
 

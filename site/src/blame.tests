@@ -1,5 +1,5 @@
 import ./design { Design }
-import ./samples { pattern_of }
+import ./support/samples { pattern_of }
 
 fn blamed_row(made: Pattern, start: Int, answer: Int) -> Int? {
   likeliest(suspects(made, Stretch { from: 0, to: made.rows.size, start, answer }))?.row

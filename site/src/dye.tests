@@ -1,5 +1,5 @@
 import ./review { review }
-import ./samples { two_stitches }
+import ./support/samples { two_stitches }
 import ./strands { weave }
 
 // The threads that are shown as followed by mistake, in each row.

@@ -1,7 +1,7 @@
 import test_tabs { BrowserTab, css, open_tab, wait }
 
-import ./player { answer, letters, numbers_in, played }
-import ./watching { loose_ends, strokes, trace_lace }
+import ./support/player { answer, letters, numbers_in, played }
+import ./support/watching { loose_ends, strokes, trace_lace }
 
 with test_tabs
 

@@ -1,4 +1,4 @@
-import ./samples { two_stitches }
+import ./support/samples { two_stitches }
 
 fn work_stretch(edit game: Game) {
   for _ in 0..100 { game.advance(100) }

@@ -1,6 +1,6 @@
 import test_tabs { BrowserTab, css, open_tab, wait }
 
-import ./player { heading, numbers_in, wait_for_pause }
+import ./support/player { heading, numbers_in, wait_for_pause }
 
 test "the game waits while the help is read" with test_tabs {
   tab = open_tab("/")

@@ -1,7 +1,7 @@
 import random
 import test_tabs { BrowserTab, becomes_true, css, open_blank_tab, wait }
 
-import ./player { heading, letters, wait_for_pause }
+import ./support/player { heading, letters, wait_for_pause }
 
 with test_tabs
 

@@ -1,6 +1,6 @@
 import test_tabs { css, open_tab, role, wait }
 
-import ./player { heading, wait_for_pause }
+import ./support/player { heading, wait_for_pause }
 
 with test_tabs
 

@@ -1,8 +1,8 @@
 import clock { FakeClock }
 import test_tabs { BrowserTab, css, open_blank_tab, open_tab, role, wait }
 
-import ./player { answer, bobbin_order, heading, play_through, played, wait_for_pause }
-import ./stocking { four_games, hundred_games, nth_game, saved_text, standing, stocked }
+import ./support/player { answer, bobbin_order, heading, play_through, played, wait_for_pause }
+import ./support/stocking { four_games, hundred_games, nth_game, saved_text, standing, stocked }
 
 with test_tabs
 

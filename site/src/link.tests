@@ -2,7 +2,7 @@ import codec
 import sha256
 import test_tabs { BrowserTab, css, open_tab, role, wait }
 
-import ./player { answer }
+import ./support/player { answer }
 
 test "a code reads back as its design" (design: Design) {
   expect design_of(code_of(design)) == design

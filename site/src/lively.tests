@@ -1,7 +1,7 @@
 import ./design { Design }
 import ./link { design_of }
 import ./pattern { Pattern, turn_at }
-import ./player { letters }
+import ./support/player { letters }
 
 fn piece_named(code: Str) -> Piece { (design_of(code) else panic("no such piece")).piece() }
 

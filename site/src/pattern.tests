@@ -1,4 +1,4 @@
-import ./samples { pattern_of }
+import ./support/samples { pattern_of }
 
 test "a cloth stitch takes two pairs through each other" {
   cloth = pattern_of(4, [[1], [0, 2], [1]])

@@ -1,8 +1,8 @@
 // A bobbin, the letter below it, its outline, its key and its thread all have to agree.
 import test_tabs { BrowserTab, css, open_tab }
 
-import ./player { answer, bobbin_order, bobbin_pose, letters, numbers_in, wait_for_pause }
-import ./watching { Stroke, strokes, trace_lace }
+import ./support/player { answer, bobbin_order, bobbin_pose, letters, numbers_in, wait_for_pause }
+import ./support/watching { Stroke, strokes, trace_lace }
 
 with test_tabs
 

@@ -2,8 +2,8 @@
 import test_tabs { BrowserTab, css, open_tab, role, wait }
 
 import ./lively { looks_lively }
-import ./player { heading, letters, play_through, played }
-import ./stocking { nth_game, stocked }
+import ./support/player { heading, letters, play_through, played }
+import ./support/stocking { nth_game, stocked }
 
 with test_tabs
 

@@ -1,9 +1,9 @@
 import test_tabs { BrowserTab, css, wait }
 
-import ./player {
+import ./support/player {
   bobbin_dye, bobbin_order, bobbin_pose, gold_thread, letters, place_of, played, thread_dyed,
 }
-import ./watching { crossings_in, strokes, swaps, trace_lace }
+import ./support/watching { crossings_in, strokes, swaps, trace_lace }
 
 with test_tabs
 

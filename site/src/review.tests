@@ -1,4 +1,4 @@
-import ./samples { two_stitches }
+import ./support/samples { two_stitches }
 
 fn verdicts(answers: [Int]) -> List<Verdict> {
   review(two_stitches(), answers).map(finding => finding.verdict)

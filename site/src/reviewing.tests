@@ -2,10 +2,10 @@ import test_tabs { BrowserTab, css, open_tab, wait }
 
 import ./link { design_of }
 import ./piece { Piece }
-import ./player {
+import ./support/player {
   gold_thread, heading, letters, numbers_in, place_of, play_through, wait_for_pause,
 }
-import ./watching { Crossing, crossings_in, trace_lace, watch_stretch }
+import ./support/watching { Crossing, crossings_in, trace_lace, watch_stretch }
 
 with test_tabs
 

@@ -1,7 +1,7 @@
 import test_tabs { BrowserTab, css, open_tab, role, wait }
 
-import ./player { answer, heading, play_through, played, wait_for_pause }
-import ./stocking { hundred_games, saved_text, stocked }
+import ./support/player { answer, heading, play_through, played, wait_for_pause }
+import ./support/stocking { hundred_games, saved_text, stocked }
 
 with test_tabs
 

@@ -1,6 +1,6 @@
 import test_tabs { open_tab }
 
-import ./player { answer, heading }
+import ./support/player { answer, heading }
 
 test "sound is off until it's asked for, and then stays on" with test_tabs {
   set_time_limit(120s)

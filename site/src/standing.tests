@@ -1,6 +1,6 @@
 import test_tabs { BrowserTab, css }
 
-import ./stocking { four_games, nth_game, standing, stocked }
+import ./support/stocking { four_games, nth_game, standing, stocked }
 
 with test_tabs
 

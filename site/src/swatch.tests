@@ -1,8 +1,8 @@
 import test_tabs { BrowserTab, css, role, wait }
 
-import ./player { answer, heading, play_through, played, wait_for_pause }
-import ./stocking { four_games, nth_game, stocked }
-import ./watching { Stroke, strokes }
+import ./support/player { answer, heading, play_through, played, wait_for_pause }
+import ./support/stocking { four_games, nth_game, stocked }
+import ./support/watching { Stroke, strokes }
 
 with test_tabs
 

@@ -1,6 +1,6 @@
 import test_tabs { css, wait }
 
-import ./stocking { nth_game, stocked }
+import ./support/stocking { nth_game, stocked }
 
 // These take in the shortest and the longest of the first 20,000 pieces, and a slip in a last row.
 test "the labels are upright, legible and clear of everything, however the lace lies"

@@ -1,7 +1,7 @@
 import ./blame { Stretch, suspects }
 import ./design { Design }
 import ./review { review }
-import ./samples { two_stitches }
+import ./support/samples { two_stitches }
 
 fn said(answers: [Int], pause: Int) -> List<Text> {
   finding = review(two_stitches(), answers)[pause]

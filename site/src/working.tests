@@ -1,7 +1,7 @@
 import test_tabs { BrowserTab, css, open_tab, wait }
 
 import ./design { Design }
-import ./player {
+import ./support/player {
   answer, bobbin_order, bobbin_pose, gold_thread, heading, letters, place_of, wait_for_pause,
 }
 

@@ -1,4 +1,4 @@
-// Plays the page as a person would, knowing only what it shows.
+// Plays the page as a person would, knowing only what it shows. It uses none of the page's code.
 import test_tabs { BrowserTab, css, open_tab, wait }
 
 pub const letters: List<Text> = [

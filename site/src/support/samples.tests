@@ -1,5 +1,6 @@
-import ./pattern { Pattern, turn_at }
-import ./piece { Piece }
+// Small pieces whose crossings can be followed by hand. These are built by the page's own code.
+import ../pattern { Pattern, turn_at }
+import ../piece { Piece }
 
 // A pattern from the left places of each row's crossings. Every row takes half a second.
 pub fn pattern_of(bobbins: Size, rows: [List<Int>]) -> Pattern {
