@@ -1,14 +1,13 @@
-import test_tabs { BoundingBox, BrowserTab, css, open_blank_tab, open_tab, role, wait }
+import test_tabs { BoundingBox, BrowserTab, css, open_tab, role, wait }
 
-import ./support/player { heading, wait_for_pause }
+import ./support/player { heading, open_page, open_piece, wait_for_pause }
 
 with test_tabs
 
 test "a whole game fits a phone, and can be played by touch" {
   set_time_limit(120s)
-  tab = open_tab("/?piece={each("apprentice", "virtuoso")}-42")
+  tab = open_piece("{each("apprentice", "virtuoso")}-42")
   tab.resize(375, 700)
-  tab.set_frame_rate(20)
   begin = tab.bounding_box("Begin")
   expect begin.y + begin.height <= 700.0 and not tab.overflows_horizontally(css("html"))
   tab.tap("Begin")
@@ -23,17 +22,9 @@ test "a whole game fits a phone, and can be played by touch" {
   expect not tab.overflows_horizontally(css("dialog"))
 }
 
-// If the window is short, the page opens scrolled down to Begin.
-fn open_window(width: Int, height: Int) -> BrowserTab {
-  tab = open_blank_tab()
-  tab.resize(width, height)
-  tab.visit("/?piece=apprentice-42")
-  tab
-}
-
 test "on a small phone, the pillow stays where it is when the game begins" {
   set_time_limit(120s)
-  tab = open_window(375, 550)
+  tab = open_piece("apprentice-42", window: (375, 550))
   shown = tab.bounding_box(css(".pillow"))
   tab.press("enter")
   wait(500ms)
@@ -42,7 +33,8 @@ test "on a small phone, the pillow stays where it is when the game begins" {
 
 test "on a phone that's on its side, the gold thread shows along with Begin" {
   set_time_limit(120s)
-  expect open_window(640, 290).bounding_box(css("[data-dye=gold] .winding")).y >= 0.0
+  tab = open_piece("apprentice-42", window: (640, 290))
+  expect tab.bounding_box(css("[data-dye=gold] .winding")).y >= 0.0
 }
 
 // The page isn't scrolled, the pillow is where it was, and all of the game is in the window.
@@ -68,11 +60,7 @@ fn fan_width(tab: BrowserTab) -> F64 {
 
 test "in a window of 844 by 390, a whole game is in view without scrolling" {
   set_time_limit(4m)
-  tab = open_blank_tab()
-  if each(true, false) { tab.add_touch_screen() }
-  tab.resize(844, 390)
-  tab.visit("/?piece=virtuoso-42")
-  tab.set_frame_rate(20)
+  tab = open_piece("virtuoso-42", window: (844, 390), has_touch: each(true, false))
   pillow = tab.bounding_box(css(".pillow"))
   drawn = tab.bounding_boxes(css(".winding, .bead.large, .letter"))
   expect drawn.size == 3 * 16 and fan_width(tab) >= old_fan_width
@@ -100,9 +88,7 @@ test "in a window of 844 by 390, a whole game is in view without scrolling" {
 
 test "on other phones on their sides, Begin is in view too, and the bobbins are no smaller" {
   set_time_limit(120s)
-  tab = open_blank_tab()
-  tab.add_touch_screen()
-  tab.visit("/?piece=virtuoso-42")
+  tab = open_piece("virtuoso-42", has_touch: true)
   for (width, height) in [(641, 390), (667, 375), (740, 375), (844, 340), (932, 430), (1024, 456)] {
     tab.resize(width, height)
     expect_whole_game(tab, width, height, tab.bounding_box(css(".pillow")))
@@ -114,8 +100,7 @@ test "in any window, the bobbins stay in view and the pillow keeps still, whatev
   set_time_limit(120s)
   (width, height) =
     each((320, 480), (360, 560), (540, 400), (568, 300), (667, 300), (1280, 400), (1280, 720))
-  tab = open_window(width, height)
-  tab.set_frame_rate(20)
+  tab = open_piece("apprentice-42", window: (width, height))
   shown = tab.bounding_box(css(".pillow"))
   var prompts = Set<Text>()
   for (key, time) in [("enter", 500ms), ("a", 1s), ("escape", 1s), ("escape", 12s), ("a", 500ms)] {
@@ -135,7 +120,7 @@ test "in any window, a damaged link's sentence is in view, hides nothing and mov
   set_time_limit(120s)
   (width, height) =
     each((320, 480), (375, 700), (540, 400), (640, 290), (844, 390), (1280, 400), (1280, 720))
-  tab = open_window(width, height)
+  tab = open_piece("apprentice-42", window: (width, height))
   usual = [tab.bounding_box(css(".pillow")), tab.bounding_box("Begin")]
   tab.visit("/?piece=virtuoso-42.")
   sentence = tab.bounding_box(role(:alert))
@@ -164,9 +149,7 @@ test "random use doesn't break the page" {
 
 test "on a phone that's touched, the header has two rows" {
   set_time_limit(120s)
-  tab = open_blank_tab()
-  tab.add_touch_screen()
-  tab.visit("/")
+  tab = open_page("/", has_touch: true)
   for width in [320, 360, 390, 640] {
     tab.resize(width, 700)
     expect tab.bounding_box(css("header")).height < 120.0

@@ -1,8 +1,10 @@
 // Checks a whole review as a doubting player would, by following threads through the drawn lace.
 // It uses none of the page's own code.
-import test_tabs { BrowserTab, css, open_tab, wait }
+import test_tabs { BrowserTab, css, wait }
 
-import ./support/player { answer, bobbin_dye, gold_thread, heading, letters, numbers_in }
+import ./support/player {
+  answer, bobbin_dye, gold_thread, heading, letters, letters_in, numbers_in, open_piece,
+}
 import ./support/watching { Stroke, crossings_in, loose_ends, trace_lace }
 
 with test_tabs
@@ -127,22 +129,19 @@ fn check_dyes(lace: [List<Stroke>], leg: Leg, gold: Int, blamed: Int?) {
   }
 }
 
-// Plays a game with a letter of `typed` for each answer. The last of its results is the gold
-// thread.
-fn play_and_trace(code: Str, typed: Str) -> (BrowserTab, List<List<Stroke>>, List<Leg>, Int) {
-  answers = typed.bytes.map(byte => "{Char(byte)}")
-  tab = open_tab("/?piece={code}")
-  tab.set_frame_rate(20)
+// Plays a game. The last of its results is the gold thread.
+fn play_and_trace(code: Str, answers: Str) -> (BrowserTab, List<List<Stroke>>, List<Leg>, Int) {
+  tab = open_piece(code)
   gold = gold_thread(tab)
   lengths = List.filled_by(
     answers.size,
     i => number(tab, "progress:nth-of-type({i + 1})", "max").to_int_clamped(),
   )
   tab.click("Begin")
-  for letter in answers { answer(tab, letter) }
+  answer(tab, answers)
 
   lace = trace_lace(tab)
-  legs = legs_of(lace, gold, lengths, answers)
+  legs = legs_of(lace, gold, lengths, letters_in(answers))
   expect tab.count(css(".finding")) == legs.size and lengths.sum() == lace.size
   (tab, lace, legs, gold)
 }
@@ -150,9 +149,9 @@ fn play_and_trace(code: Str, typed: Str) -> (BrowserTab, List<List<Stroke>>, Lis
 // Between them these games have every verdict, and each ends in a slip that has rivals.
 test "every card, ring, pin and colored thread agrees with the drawn lace" {
   set_time_limit(120s)
-  (level, typed) =
+  (level, answers) =
     each(("apprentice", "HDD"), ("lacemaker", "KLKC"), ("virtuoso", "BGEGC"), ("virtuoso", "IKOHB"))
-  (tab, lace, legs, gold) = play_and_trace("{level}-42", typed)
+  (tab, lace, legs, gold) = play_and_trace("{level}-42", answers)
   expect legs[legs.size - 1].meetings.size >= 2
   var losses = List<Text>()
   for leg in legs {
@@ -196,7 +195,7 @@ fn telling_moments(leg: Leg, blamed: Int?) -> List<Int> {
 // Between them these games end in every verdict, and have slips in a stretch's first and last rows.
 test "a bobbin or a loose end is pink only while the eye is on it" {
   set_time_limit(4m)
-  (code, typed) = each(
+  (code, answers) = each(
     ("apprentice-6", "EDF"),
     ("apprentice-6", "EED"),
     ("apprentice-6", "EDB"),
@@ -205,7 +204,7 @@ test "a bobbin or a loose end is pink only while the eye is on it" {
     ("lacemaker-42", "KLKC"),
     ("virtuoso-42", "BGEGC"),
   )
-  (tab, lace, legs, gold) = play_and_trace(code, typed)
+  (tab, lace, legs, gold) = play_and_trace(code, answers)
   threads = List.filled_by(lace[0].size, thread => thread)
   wait(1s)
   for leg in legs {

@@ -1,6 +1,6 @@
 import ./review { review }
-import ./support/samples { two_stitches }
 import ./strands { weave }
+import ./support/samples { two_stitches }
 
 // The threads that are shown as followed by mistake, in each row.
 fn strayed_threads(answers: [Int]) -> List<List<Int>> {

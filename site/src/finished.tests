@@ -1,25 +1,19 @@
-import test_tabs { BrowserTab, css, open_tab, wait }
+import test_tabs { BrowserTab, css, wait }
 
-import ./support/player { answer, letters, numbers_in, played }
+import ./support/player { letters, numbers_in, played }
 import ./support/watching { loose_ends, strokes, trace_lace }
 
 with test_tabs
 
-// In this piece, these answers are right, then a slip, and then still astray.
-fn reviewed() -> BrowserTab {
-  tab = open_tab("/?piece=apprentice-93104")
-  tab.set_frame_rate(20)
-  tab.click("Begin")
-  for letter in ["G", "B", "C"] { answer(tab, letter) }
-  tab
-}
+// These answers are right, then a slip, and then still astray.
+fn game_with_one_slip() -> BrowserTab { played("apprentice-93104", "GBC") }
 
 fn numbers(tab: BrowserTab, selector: Str, attribute: Str) -> List<F64> {
   numbers_in(tab.attribute(css(selector), attribute) else panic("no {attribute}"))
 }
 
 test "each pause's line runs through its answer, and its loupe is on the slip or the answer" {
-  tab = reviewed()
+  tab = game_with_one_slip()
   for pause in 1..=3 {
     marks = ".whole-lace [data-pause='{pause}']"
     line = numbers(tab, ".pause-line:nth-child({pause}) path", "d")
@@ -35,15 +29,15 @@ test "each pause's line runs through its answer, and its loupe is on the slip or
 }
 
 test "a thread that goes over is painted after those that go under" {
-  tab = reviewed()
+  tab = game_with_one_slip()
   expect tab.count(css("[data-layer=under] ~ [data-layer=over]")) > 0
   expect tab.count(css("[data-layer=over] ~ [data-layer=under]")) == 0
 }
 
 test "the cloth slides off the lace, and the focus goes to the headline" {
   set_time_limit(120s)
-  tab = reviewed()
-  wait(3s)
+  tab = game_with_one_slip()
+  wait(2s)
   expect not tab.bounding_box(css(".finished .cloth"))
     .overlaps(tab.bounding_box(css(".whole-lace")))
   expect tab.is_focused(css(".headline"))
@@ -51,7 +45,7 @@ test "the cloth slides off the lace, and the focus goes to the headline" {
 
 test "none of the lace is cut off, on a wide window or a phone" {
   set_time_limit(120s)
-  tab = reviewed()
+  tab = game_with_one_slip()
   for width in [1280, 375] {
     tab.resize(width, 800)
     frame = tab.bounding_box(css(".whole-lace"))
@@ -63,7 +57,7 @@ test "none of the lace is cut off, on a wide window or a phone" {
 }
 
 test "each loose end goes on from its thread, in that thread's color" {
-  tab = reviewed()
+  tab = game_with_one_slip()
   drawn = trace_lace(tab)
   ends = drawn[0].map(it => (it.top, it.dye)) + drawn[drawn.size - 1].map(it => (it.bottom, it.dye))
   expect tab.count(css(".whole-lace .fringe")) == ends.size
@@ -74,7 +68,7 @@ test "each loose end goes on from its thread, in that thread's color" {
 }
 
 test "each loupe shows just what the lace has there" {
-  tab = reviewed()
+  tab = game_with_one_slip()
   whole = strokes(tab, ".whole-lace")
   for pause in 1..=3 {
     loupe = ".finding:nth-child({pause}) .loupe"
@@ -87,7 +81,7 @@ test "each loupe shows just what the lace has there" {
 }
 
 test "slips in the first row and the last leave just the last answer's loose end pink" {
-  tab = played("apprentice-6", ["E", "D", "F"])
+  tab = played("apprentice-6", "EDF")
   for within in [".whole-lace", ".finding:nth-child(1) .loupe", ".finding:nth-child(3) .loupe"] {
     (before, after) = loose_ends(tab, within)
     expect before == ["plain", "plain", "gold", "plain", "plain", "plain", "plain", "plain"]
@@ -99,7 +93,7 @@ test "slips in the first row and the last leave just the last answer's loose end
 }
 
 test "the loose ends are lettered by place at both ends, and each pause's line has its row" {
-  tab = played("apprentice-42", ["A", "E", "C"])
+  tab = played("apprentice-42", "AEC")
   expect tab.texts(css(".end-letter")).sorted() == (letters[..8] + letters[..8]).sorted()
   expect tab.texts(css(".end-letter[data-dye=gold]")) == ["E", "E"]
   expect tab.texts(css(".end-letter[data-dye=strayed]")) == ["C"]
@@ -108,7 +102,7 @@ test "the loose ends are lettered by place at both ends, and each pause's line h
 
 test "each letter is at the tip of the loose end that leaves the lace from its place" {
   set_time_limit(120s)
-  tab = played("virtuoso-42", ["B", "G", "E", "G", "C"])
+  tab = played("virtuoso-42", "BGEGC")
   labels = tab.texts(css(".end-letter"))
   points = List.filled_by(32, i => numbers(tab, ".end-letter:nth-child({i + 1})", "transform"))
   curves = List.filled_by(32, i => numbers(tab, ".whole-lace .fringe:nth-of-type({i + 1})", "d"))

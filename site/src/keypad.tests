@@ -1,20 +1,18 @@
 import random
-import test_tabs { BrowserTab, becomes_true, css, open_blank_tab, wait }
+import test_tabs { BrowserTab, css, wait }
 
-import ./support/player { heading, letters, wait_for_pause }
+import ./support/player {
+  heading, letters, letters_in, open_piece, wait_for_pause, wait_for_start_of_pause,
+}
 
 with test_tabs
 
-fn phone(code: Str, width: Int = 390, height: Int = 800) -> BrowserTab {
-  tab = open_blank_tab()
-  tab.add_touch_screen()
-  tab.resize(width, height)
-  tab.visit("/?piece={code}")
-  tab.set_frame_rate(20)
-  tab
-}
-
 fn offered(tab: BrowserTab) -> List<Text> { tab.texts(css(".keypad button")) }
+
+// The letters in the review's cards, each of which begins "You chose ".
+fn answers_in_review(tab: BrowserTab) -> Text {
+  tab.texts(css(".outcome")).map(it => it[10..11]).join("")
+}
 
 // The buttons are large enough, all one size, in the window, and over nothing else.
 fn expect_room(tab: BrowserTab, width: Int, height: Int) {
@@ -31,10 +29,10 @@ fn expect_room(tab: BrowserTab, width: Int, height: Int) {
 test "on a phone, either way up, a pause offers sixteen letters, and the pillow stays put" {
   set_time_limit(4m)
   (width, height) = each((390, 800), (844, 390))
-  tab = phone("virtuoso-42", width, height)
+  tab = open_piece("virtuoso-42", window: (width, height), has_touch: true)
   pillow = tab.bounding_box(css(".pillow"))
   tab.tap("Begin")
-  for name in ["I", "A", "P", "H", "C"] {
+  for name in letters_in("IAPHC") {
     expect offered(tab).is_empty()
     wait_for_pause(tab)
     expect offered(tab) == letters and tab.bounding_box(css(".pillow")) == pillow
@@ -44,15 +42,14 @@ test "on a phone, either way up, a pause offers sixteen letters, and the pillow 
     tab.tap(name)
   }
 
-  outcomes = tab.texts(css(".outcome"))
-  expect outcomes[0] == "You chose I, and it was gold."
-  expect outcomes.map(it => it[10..11]) == ["I", "A", "P", "H", "C"]
+  expect tab.texts(css(".outcome"))[0] == "You chose I, and it was gold."
+  expect answers_in_review(tab) == "IAPHC"
 }
 
 test "the letters are offered just where the bobbins are close and there's room" {
   set_time_limit(120s)
   (level, bobbins) = each(("apprentice", 8), ("lacemaker", 12), ("virtuoso", 16))
-  tab = phone("{level}-42")
+  tab = open_piece("{level}-42", window: (390, 800), has_touch: true)
   tab.tap("Begin")
   wait_for_pause(tab)
   for (width, height, is_offered) in [
@@ -74,19 +71,14 @@ test "the letters are offered just where the bobbins are close and there's room"
   }
 }
 
-// Waits for the very frame in which a pause comes.
-fn reach_pause(tab: BrowserTab) {
-  expect becomes_true(20s, () => tab.count(css(".choice")) > 0)
-}
-
 test "taps that are just too late for Hold leave the question open" {
   set_time_limit(4m)
-  tab = phone("virtuoso-42", 844, 390)
+  tab = open_piece("virtuoso-42", window: (844, 390), has_touch: true)
   tab.tap("Begin")
-  for pause, name in ["I", "A", "E", "P", "E"] {
+  for pause, name in letters_in("IAEPE") {
     wait(2s)
     hold = tab.bounding_box("Hold")
-    reach_pause(tab)
+    wait_for_start_of_pause(tab)
     for gap in [120ms, 280ms] {
       wait(gap)
       tab.finger_down(css("html"), hold.x + hold.width / 2.0, hold.y + hold.height / 2.0)
@@ -105,20 +97,20 @@ test "taps that are just too late for Hold leave the question open" {
 
 test "the letter buttons wait for half a second, but the bobbins and the keys answer at once" {
   set_time_limit(120s)
-  tab = phone("apprentice-42", 390, 664)
+  tab = open_piece("apprentice-42", window: (390, 664), has_touch: true)
   tab.tap("Begin")
-  reach_pause(tab)
+  wait_for_start_of_pause(tab)
   wait(250ms)
   tab.tap("E")
   expect heading(tab) == "Which bobbin is gold?"
   wait(350ms)
   tab.tap("H")
   expect heading(tab) == "Keep your eye on H."
-  reach_pause(tab)
+  wait_for_start_of_pause(tab)
   wait(100ms)
   tab.tap("Bobbin C")
   expect heading(tab) == "Keep your eye on C."
-  reach_pause(tab)
+  wait_for_start_of_pause(tab)
   wait(100ms)
   tab.press("e")
   expect tab.has_text(css(".headline"), "3 of 3 right")
@@ -135,7 +127,7 @@ fn expect_no_answer(tab: BrowserTab, press: LatePress, is_mouse: Bool) {
   x = hold.x - page.x + 4.0 + (hold.width - 8.0) * press.across
   y = hold.y - page.y + 4.0 + (hold.height - 8.0) * press.down
   if press.lands is some(delay) {
-    reach_pause(tab)
+    wait_for_start_of_pause(tab)
     wait(delay)
   }
 
@@ -146,7 +138,7 @@ fn expect_no_answer(tab: BrowserTab, press: LatePress, is_mouse: Bool) {
     tab.finger_down(css("html"), x, y)
   }
 
-  if press.lands is none { reach_pause(tab) }
+  if press.lands is none { wait_for_start_of_pause(tab) }
   wait(press.stays)
   if is_mouse { tab.pointer_up() } else { tab.finger_up() }
 
@@ -167,7 +159,7 @@ test "no press that's meant for Hold gives an answer, and the next tap does" {
     ("virtuoso", 1280, 400),
   )
   var dice = random.new(u64(width))
-  tab = phone("{level}-42", width, height)
+  tab = open_piece("{level}-42", window: (width, height), has_touch: true)
   tab.tap("Begin")
   pauses = tab.count(css(".pause"))
   for _ in 0..pauses {
@@ -176,13 +168,13 @@ test "no press that's meant for Hold gives an answer, and the next tap does" {
     expect_no_answer(tab, press, dice.below(3) == 0)
   }
 
-  expect tab.texts(css(".outcome")).map(it => it[10..11]).join("") == "B".repeat(pauses)
+  expect answers_in_review(tab) == "B".repeat(pauses)
 }
 
 test "a press that begins too soon gives no answer, however late it ends" {
   set_time_limit(4m)
   is_mouse = each(false, true)
-  tab = phone("virtuoso-42", 844, 390)
+  tab = open_piece("virtuoso-42", window: (844, 390), has_touch: true)
   tab.tap("Begin")
   for press in [
     LatePress { lands: none, stays: 600ms },
@@ -194,14 +186,14 @@ test "a press that begins too soon gives no answer, however late it ends" {
     expect_no_answer(tab, press, is_mouse)
   }
 
-  expect tab.texts(css(".outcome")).map(it => it[10..11]).join("") == "BBBBB"
+  expect answers_in_review(tab) == "BBBBB"
 }
 
 test "Enter on a letter button waits for half a second too" {
   set_time_limit(120s)
-  tab = phone("apprentice-42")
+  tab = open_piece("apprentice-42", window: (390, 800), has_touch: true)
   tab.tap("Begin")
-  reach_pause(tab)
+  wait_for_start_of_pause(tab)
   wait(490ms)
   tab.press_in("E", "enter")
   wait(20ms)

@@ -1,12 +1,11 @@
-import test_tabs { css, open_tab, role, wait }
+import test_tabs { css, role, wait }
 
-import ./support/player { heading, wait_for_pause }
+import ./support/player { begun, heading, wait_for_pause }
 
 with test_tabs
 
 test "Escape holds the bobbins while the pointer rests on the sound switch" {
-  tab = open_tab("/?piece=apprentice-42")
-  tab.click("Begin")
+  tab = begun("apprentice-42")
   tab.hover("Sound")
   wait(2s)
   tab.press("escape")
@@ -15,9 +14,7 @@ test "Escape holds the bobbins while the pointer rests on the sound switch" {
 
 test "one Escape holds and the next carries on, wherever the pointer or the focus rests" {
   set_time_limit(120s)
-  tab = open_tab("/?piece=apprentice-42")
-  tab.set_frame_rate(20)
-  tab.click("Begin")
+  tab = begun("apprentice-42")
   wait(1500ms)
   buttons = ["Apprentice", "Lacemaker", "Virtuoso", "Sample book", "Sound", "How to play", "Hold"]
   expect tab.count(css("button")) == buttons.size
@@ -38,9 +35,7 @@ test "one Escape holds and the next carries on, wherever the pointer or the focu
 }
 
 test "a bobbin's letter can be typed as the capital that's painted under it" {
-  tab = open_tab("/?piece=apprentice-42")
-  tab.set_frame_rate(20)
-  tab.click("Begin")
+  tab = begun("apprentice-42")
   wait_for_pause(tab)
   tab.press("shift+c")
   expect tab.texts(css(".pause")) == ["C", "?", "?"]

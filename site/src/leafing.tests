@@ -1,7 +1,9 @@
 import clock { FakeClock }
 import test_tabs { BrowserTab, css, open_blank_tab, open_tab, role, wait }
 
-import ./support/player { answer, bobbin_order, heading, play_through, played, wait_for_pause }
+import ./support/player {
+  answer, begun, bobbin_order, heading, play_through, played, wait_for_pause,
+}
 import ./support/stocking { four_games, hundred_games, nth_game, saved_text, standing, stocked }
 
 with test_tabs
@@ -20,7 +22,7 @@ test "a new book keeps a game, with its local date"
   expect tab.is_visible(blank) and games(tab).is_empty()
   tab.click("Close")
 
-  play_through(tab, ["A", "E", "C"])
+  play_through(tab, "AEC")
   tab.reload()
   tab.click("Sample book")
   expect games(tab) == ["Apprentice’s piece no. 42 8 Jan 2027 0 of 3 right"]
@@ -29,13 +31,13 @@ test "a new book keeps a game, with its local date"
 
 test "the book lists the games that were played, newest first, and marks a repeat" {
   set_time_limit(120s)
-  tab = played("apprentice-42", ["A", "E", "C"])
+  tab = played("apprentice-42", "AEC")
   tab.click("Same piece again")
-  play_through(tab, ["H", "C", "C"])
+  play_through(tab, "HCC")
   tab.visit("/?piece=apprentice-6")
-  play_through(tab, ["E", "D", "F"])
+  play_through(tab, "EDF")
   tab.visit("/?piece=virtuoso-42")
-  play_through(tab, ["B", "G", "E", "G", "C"])
+  play_through(tab, "BGEGC")
   tab.click("Sample book")
   expect games(tab) == [
     "Virtuoso’s piece no. 42 1 Mar 2027 1 of 5 right",
@@ -69,9 +71,9 @@ test "the book holds the bobbins, and keeps its keys from the game" {
 
 test "two tabs see each other's games without a reload, even in a book that's open" {
   set_time_limit(120s)
-  (first, second) = (played("apprentice-6", []), played("apprentice-6", []))
-  for (tab, answers) in [(first, ["E", "D", "F"]), (second, ["B", "G", "C"])] {
-    for letter in answers { answer(tab, letter) }
+  (first, second) = (begun("apprentice-6"), begun("apprentice-6"))
+  for (tab, answers) in [(first, "EDF"), (second, "BGC")] {
+    answer(tab, answers)
     tab.click("Sample book")
   }
 
@@ -101,10 +103,10 @@ test "damaged games are counted and left out, and a full browser loses none of t
   expect games(tab) == [good] and tab.is_visible("The book couldn’t read 3 saved games.")
   tab.click("Close")
 
-  play_through(tab, ["A", "E", "C"])
+  play_through(tab, "AEC")
   tab.set_storage_full(true)
   tab.click("New piece")
-  play_through(tab, ["A", "A", "A"])
+  play_through(tab, "AAA")
   expect tab.count(css(".finding")) == 3 and tab.has_text(role(:alert), "wasn’t saved")
   tab.reload()
   tab.click("Sample book")
@@ -115,7 +117,7 @@ test "damaged games are counted and left out, and a full browser loses none of t
 test "every game of a full book can be reached, and its oldest is still a repeat" {
   set_time_limit(120s)
   tab = stocked("/?piece=virtuoso-99", hundred_games())
-  play_through(tab, ["A", "A", "A", "A", "A"])
+  play_through(tab, "AAAAA")
   tab.click("Sample book")
   expect standing(tab).has("Virtuoso") and not standing(tab).has("Apprentice")
   var seen = List<Text>()
@@ -175,7 +177,7 @@ test "emptying the book asks first, and leaves the sound and the review alone" {
   var earlier: List<Text> = ["apprentice-1 CCC", "apprentice-2 BAE"]
   for number in 3..=11 { earlier.push("apprentice-{number} DDD") }
   tab = stocked("/?piece=apprentice-12", earlier)
-  play_through(tab, ["D", "D", "D"])
+  play_through(tab, "DDD")
   review = tab.texts(css("main"))
   for button in ["Sound", "Sample book", "Empty the book", "Keep it"] { tab.click(button) }
   expect games(tab).size == 12
@@ -221,7 +223,7 @@ test "no key reaches the game when an emptied book loses what had the focus" {
   expect not tab.overflows_horizontally(css(".book"))
   tab.press("escape")
   expect tab.texts(css(".pause")) == ["?", "?", "?"]
-  for letter in ["A", "E", "C"] { answer(tab, letter) }
+  answer(tab, "AEC")
   tab.click("Sample book")
   expect games(tab).size == 1
 }

@@ -2,7 +2,7 @@ import codec
 import sha256
 import test_tabs { BrowserTab, css, open_tab, role, wait }
 
-import ./support/player { answer }
+import ./support/player { answer, open_page, play_through }
 
 test "a code reads back as its design" (design: Design) {
   expect design_of(code_of(design)) == design
@@ -113,8 +113,7 @@ test "an address that's whole, or asks for no piece, gets no apology" with test_
 }
 
 test "the apology stays until Begin or another level, and never comes back" with test_tabs {
-  tab = open_tab("/?piece=virtuoso-42.")
-  tab.set_frame_rate(20)
+  tab = open_page("/?piece=virtuoso-42.")
   for button in ["Apprentice", "How to play", "Got it"] { tab.click(button) }
   wait(1m)
   expect tab.is_visible(apology)
@@ -122,7 +121,7 @@ test "the apology stays until Begin or another level, and never comes back" with
   tab.click(leaving)
   expect not tab.is_visible(apology)
   if leaving == "Begin" {
-    for _ in 0..3 { answer(tab, "A") }
+    answer(tab, "AAA")
     wait(1s)
     tab.click("Same piece again")
   } else {
@@ -133,11 +132,8 @@ test "the apology stays until Begin or another level, and never comes back" with
 }
 
 test "the review copies a link to its piece" with test_tabs {
-  tab = open_tab("/?from=mail&piece=apprentice-42#top")
-  tab.set_frame_rate(20)
-  tab.click("Begin")
-  for _ in 0..3 { answer(tab, "A") }
-  wait(1s)
+  tab = open_page("/?from=mail&piece=apprentice-42#top")
+  play_through(tab, "AAA")
   tab.click("Copy link")
   expect (tab.copied() else "").ends_with("/?piece=apprentice-42")
   expect (tab.copied() else "").starts_with("http")

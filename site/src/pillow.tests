@@ -1,17 +1,12 @@
 // A bobbin, the letter below it, its outline, its key and its thread all have to agree.
-import test_tabs { BrowserTab, css, open_tab }
+import test_tabs { BrowserTab, css }
 
-import ./support/player { answer, bobbin_order, bobbin_pose, letters, numbers_in, wait_for_pause }
+import ./support/player {
+  answer, begun, bobbin_order, bobbin_pose, letters, numbers_in, open_piece, wait_for_pause,
+}
 import ./support/watching { Stroke, strokes, trace_lace }
 
 with test_tabs
-
-fn begun(level: Str) -> BrowserTab {
-  tab = open_tab("/?piece={level}-42")
-  tab.set_frame_rate(20)
-  tab.click("Begin")
-  tab
-}
 
 // Where the browser has laid out the middle of each match, from the left of the window.
 fn middles(tab: BrowserTab, target: Str) -> List<F64> {
@@ -27,7 +22,7 @@ fn point_at_bobbin(tab: BrowserTab, thread: Int, down: F64) {
 
 test "each painted letter is nearest to its own bobbin, from A at the left" {
   set_time_limit(120s)
-  tab = open_tab("/?piece={each("apprentice", "lacemaker", "virtuoso")}-42")
+  tab = open_piece("{each("apprentice", "lacemaker", "virtuoso")}-42")
   beads = middles(tab, css(".bead.large"))
   expect tab.count(css(".letter")) == beads.size
   for place, bead in beads {
@@ -38,7 +33,7 @@ test "each painted letter is nearest to its own bobbin, from A at the left" {
 
 test "the pointer answers with the bobbin that it's on" {
   set_time_limit(120s)
-  tab = begun(each("apprentice", "lacemaker", "virtuoso"))
+  tab = begun("{each("apprentice", "lacemaker", "virtuoso")}-42")
   wait_for_pause(tab)
   for place, thread in bobbin_order(tab) {
     // These are its head and its beads.
@@ -62,7 +57,7 @@ test "the pointer answers with the bobbin that it's on" {
 
 test "all sixteen letters answer as themselves, in either case or by click" {
   set_time_limit(120s)
-  tab = begun("virtuoso")
+  tab = begun("virtuoso-42")
   first = 4 * each(0..4)
   way = each("small", "capital", "click")
   for name in letters[first..first + 4] {
@@ -78,7 +73,7 @@ test "all sixteen letters answer as themselves, in either case or by click" {
 }
 
 test "a letter that's still held down doesn't answer the next pause" {
-  tab = begun("apprentice")
+  tab = begun("apprentice-42")
   wait_for_pause(tab)
   tab.key_down("c")
   wait_for_pause(tab)
@@ -102,11 +97,11 @@ fn leash_top(tab: BrowserTab, thread: Int) -> F64 {
 }
 
 test "at a pause, the bobbins hang by their own threads from the lace that's later uncovered" {
-  tab = begun("apprentice")
+  tab = begun("apprentice-42")
   wait_for_pause(tab)
   newest = strokes(tab, ".pillow .threads:nth-child(2)")
   tops = List.filled_by(8, thread => leash_top(tab, thread))
-  for _ in 0..3 { answer(tab, "A") }
+  answer(tab, "AAA")
 
   // This piece first pauses after ten rows, of which nine are in view.
   finished = trace_lace(tab)

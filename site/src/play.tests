@@ -2,7 +2,7 @@
 import test_tabs { BrowserTab, css, open_tab, role, wait }
 
 import ./lively { looks_lively }
-import ./support/player { heading, letters, play_through, played }
+import ./support/player { heading, letters, open_piece, play_through, played }
 import ./support/stocking { nth_game, stocked }
 
 with test_tabs
@@ -57,7 +57,7 @@ test "200 new pieces of a level are all lively, and as varied as before" {
 
 test "moving up gives a lively piece" {
   set_time_limit(120s)
-  tab = played("apprentice-6", ["B", "G", "C"])
+  tab = played("apprentice-6", "BGC")
   for _ in 0..30 {
     tab.click("Move up to Lacemaker")
     expect on_pillow(tab).level == :lacemaker and looks_lively(on_pillow(tab))
@@ -82,10 +82,10 @@ test "pieces that are only just lively play as they did" {
     ("lacemaker-172", "G", "EABC", "12 25 42 63"),
     ("apprentice-1", "C", "CCC", "12 26 44"),
   )
-  tab = open_tab("/?piece={code}")
+  tab = open_piece(code)
   expect code_of(on_pillow(tab)) == code and heading(tab).starts_with("Bobbin {gold} ")
   expect on_pillow(tab).piece().pauses.map(row => "{row}").join(" ") == rows
-  play_through(tab, answers.bytes.map(name => letters[name - 'A']).map(name => name[..]))
+  play_through(tab, answers)
   expect tab.texts(css(".headline p"))[0].starts_with("{answers.size} of {answers.size} right")
 }
 

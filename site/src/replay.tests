@@ -8,12 +8,12 @@ import ./support/watching { crossings_in, strokes, swaps, trace_lace }
 with test_tabs
 
 // In this piece, C at the first pause is a slip at row 2.
-fn reviewed() -> BrowserTab { played("apprentice-93104", ["C", "E", "B"]) }
+fn game_with_early_slip() -> BrowserTab { played("apprentice-93104", "CEB") }
 
 fn shown(tab: BrowserTab) -> List<Text> { tab.texts(css(".cover text, .caption")) }
 
 test "a replay lingers on the slip, and ends with the pink bobbin at the player's answer" {
-  tab = reviewed()
+  tab = game_with_early_slip()
   tab.click("Watch it again, up to pause 1")
   expect shown(tab) == ["Row 1: cross", "Watch for the slip at row 2."]
   wait(3s)
@@ -27,7 +27,7 @@ test "a replay lingers on the slip, and ends with the pink bobbin at the player'
 }
 
 test "the slider stops a replay at any moment, and one that's opened again starts over" {
-  tab = reviewed()
+  tab = game_with_early_slip()
   tab.click("Watch it again, up to pause 2")
   tab.type("Moment", "155")
   wait(5s)
@@ -40,7 +40,7 @@ test "the slider stops a replay at any moment, and one that's opened again start
 
 test "a replay of the last stretch makes just the lace's crossings, with the same thread gold" {
   set_time_limit(120s)
-  tab = reviewed()
+  tab = game_with_early_slip()
   drawn = trace_lace(tab)
   tab.click("Watch it again, up to pause 3")
   expect tab.attribute("Moment", "min") == "230" and tab.attribute("Moment", "max") == "380"
@@ -55,7 +55,7 @@ test "a replay of the last stretch makes just the lace's crossings, with the sam
 
 // In this piece, A is wrong. The thread that ends at G then crosses the gold, but never A's.
 test "a replay doesn't deny a switch that the gold thread offers" {
-  tab = played("apprentice-42", ["A", "G", "A"])
+  tab = played("apprentice-42", "AGA")
   tab.click("Watch it again, up to pause 2")
   expect shown(tab)[1] == "No single switch leads from your answer at pause 1 to this one."
 }
@@ -68,7 +68,7 @@ fn colored(tab: BrowserTab, order: [Int]) -> List<Text> {
 }
 
 test "the pink passes from the watched bobbin to the chosen one halfway through the slip" {
-  tab = played("apprentice-42", ["A", "E", "C"])
+  tab = played("apprentice-42", "AEC")
   tab.click("Watch it again, up to pause 2")
   tab.type("Moment", "260")
   before = bobbin_order(tab)
@@ -85,7 +85,7 @@ test "the pink passes from the watched bobbin to the chosen one halfway through 
 }
 
 test "no bobbin is pink until the eye has left the gold" {
-  tab = played("apprentice-6", ["E", "D", "F"])
+  tab = played("apprentice-6", "EDF")
   tab.click("Watch it again, up to pause 1")
   before = bobbin_order(tab)
   expect colored(tab, before) == ["C gold"]
@@ -100,7 +100,7 @@ test "no bobbin is pink until the eye has left the gold" {
 
 test "a replay that's playing has one pink bobbin at every frame, and changes it in mid-slip" {
   set_time_limit(120s)
-  tab = played("apprentice-42", ["A", "E", "C"])
+  tab = played("apprentice-42", "AEC")
   tab.click("Watch it again, up to pause 2")
   watched = thread_dyed(tab, "strayed")
   always(

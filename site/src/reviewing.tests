@@ -1,9 +1,10 @@
-import test_tabs { BrowserTab, css, open_tab, wait }
+import test_tabs { BrowserTab, css, wait }
 
 import ./link { design_of }
 import ./piece { Piece }
 import ./support/player {
-  gold_thread, heading, letters, numbers_in, place_of, play_through, wait_for_pause,
+  gold_thread, heading, letters, numbers_in, open_page, open_piece, place_of, play_through,
+  wait_for_pause,
 }
 import ./support/watching { Crossing, crossings_in, trace_lace, watch_stretch }
 
@@ -34,8 +35,7 @@ fn named_piece(tab: BrowserTab) -> Piece {
 
 test "the lace has just the crossings that the bobbins made, and the gold is where it began" {
   set_time_limit(4m)
-  tab = open_tab("/")
-  tab.set_frame_rate(20)
+  tab = open_page("/")
   tab.click(each("Apprentice", "Lacemaker", "Virtuoso"))
   named = named_piece(tab)
   gold = gold_thread(tab)
@@ -59,8 +59,7 @@ test "the lace has just the crossings that the bobbins made, and the gold is whe
 
 test "a wrong thread is blamed on a crossing with the gold, or else on none" {
   set_time_limit(120s)
-  tab = open_tab("/")
-  tab.set_frame_rate(20)
+  tab = open_page("/")
   gold = gold_thread(tab)
   wrong = (gold + each(1..8)) % 8
   tab.click("Begin")
@@ -94,8 +93,7 @@ test "a wrong thread is blamed on a crossing with the gold, or else on none" {
 }
 
 test "someone who keeps to the gold is blamed for nothing, and is offered the next level" {
-  tab = open_tab("/")
-  tab.set_frame_rate(20)
+  tab = open_page("/")
   gold = gold_thread(tab)
   tab.click("Begin")
   for _ in 0..3 { choose_thread(tab, gold) }
@@ -108,8 +106,7 @@ test "someone who keeps to the gold is blamed for nothing, and is offered the ne
 }
 
 test "the same piece can be played again, or a new one" {
-  tab = open_tab("/")
-  tab.set_frame_rate(20)
+  tab = open_page("/")
   name = tab.texts(css(".cover text"))
   tab.click("Begin")
   for _ in 0..3 { choose_thread(tab, 0) }
@@ -121,8 +118,7 @@ test "the same piece can be played again, or a new one" {
 }
 
 test "the review's buttons can't be pressed in the moment after the last answer" {
-  tab = open_tab("/")
-  tab.set_frame_rate(20)
+  tab = open_page("/")
   tab.click("Begin")
   for _ in 0..3 { choose_thread(tab, 0) }
   expect tab.attribute(css(".summary .row"), "inert") is not none
@@ -137,9 +133,9 @@ const copied = "Copied. Whoever opens it gets this same piece."
 test "the notice from Copy link doesn't hide Begin in the next game" {
   set_time_limit(120s)
   (width, height) = each((844, 390), (1280, 720))
-  tab = open_tab("/?piece=virtuoso-42")
+  tab = open_piece("virtuoso-42")
   tab.resize(width, height)
-  play_through(tab, ["I", "A", "E", "P", "E"])
+  play_through(tab, "IAEPE")
   tab.click("Copy link")
   wait(1s)
   expect notices(tab) == [copied]

@@ -1,6 +1,6 @@
-import test_tabs { BrowserTab, css, open_tab, role, wait }
+import test_tabs { BrowserTab, css, role, wait }
 
-import ./support/player { answer, heading, play_through, played, wait_for_pause }
+import ./support/player { answer, begun, heading, open_piece, play_through, wait_for_pause }
 import ./support/stocking { hundred_games, saved_text, stocked }
 
 with test_tabs
@@ -11,7 +11,8 @@ fn saved(tab: BrowserTab) -> List<Text> {
 
 test "a game is saved once, at its last answer" {
   tab = stocked("/?piece=apprentice-42", [])
-  play_through(tab, ["A", "E"])
+  tab.click("Begin")
+  answer(tab, "AE")
   wait_for_pause(tab)
   expect saved(tab).is_empty()
   for _ in 0..2 {
@@ -25,14 +26,17 @@ test "a game is saved once, at its last answer" {
 }
 
 test "a game that's given up isn't saved" {
-  tab = played("apprentice-42", ["A", "E"])
+  tab = begun("apprentice-42")
+  answer(tab, "AE")
   wait_for_pause(tab)
   if each(true, false) { tab.reload() } else { tab.click("Lacemaker") }
   expect saved(tab).is_empty()
 }
 
 test "two tabs that finish in the same instant both keep their games" {
-  tabs = [played("apprentice-6", ["E", "D"]), played("apprentice-6", ["B", "G"])]
+  tabs = [begun("apprentice-6"), begun("apprentice-6")]
+  answer(tabs[0], "ED")
+  answer(tabs[1], "BG")
   for tab in tabs { wait_for_pause(tab) }
   for tab in tabs { tab.press("c") }
   expect saved(tabs[0])
@@ -40,17 +44,17 @@ test "two tabs that finish in the same instant both keep their games" {
 }
 
 test "a game follows one that its tab never heard of" {
-  tab = open_tab("/?piece=apprentice-6")
+  tab = open_piece("apprentice-6")
   unheard = saved_text(1, "apprentice-6 EDF")
   tab.store(:unsent, "book/unheard", unheard, is_heard: false)
-  play_through(tab, ["B", "G", "C"])
+  play_through(tab, "BGC")
   expect saved(tab) == [unheard, saved_text(2, "apprentice-6 BGC repeat")]
 }
 
 test "a full book loses its oldest game to a new one, and a damaged one takes no place" {
   tab = stocked("/?piece=apprentice-6", hundred_games() + ["apprentice-0 AAA"])
   before = saved(tab)
-  play_through(tab, ["E", "D", "F"])
+  play_through(tab, "EDF")
   after = saved(tab)
   expect before.filter(it => not after.has(it)) == [saved_text(1, "apprentice-42 AEC")]
   expect after.filter(it => not before.has(it)) == [saved_text(101, "apprentice-6 EDF")]
@@ -60,14 +64,14 @@ test "a game that can't be saved has its review, says so, and pushes nothing out
   tab = stocked("/?piece=apprentice-42", hundred_games())
   before = saved(tab)
   tab.set_storage_full(true)
-  play_through(tab, ["A", "E", "C"])
+  play_through(tab, "AEC")
   expect heading(tab) == "You lost the gold before pause 1." and tab.count(css(".finding")) == 3
   wait(1m)
   expect tab.has_text(role(:alert), "This game wasn’t saved") and saved(tab) == before
 
   tab.set_storage_full(false)
   tab.click("Same piece again")
-  play_through(tab, ["H", "C", "C"])
+  play_through(tab, "HCC")
   expect tab.count(role(:alert)) == 0
   expect saved(tab).filter(it => not before.has(it))
     == [saved_text(101, "apprentice-42 HCC repeat")]

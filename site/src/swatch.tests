@@ -1,6 +1,6 @@
 import test_tabs { BrowserTab, css, role, wait }
 
-import ./support/player { answer, heading, play_through, played, wait_for_pause }
+import ./support/player { answer, begun, heading, play_through, played, wait_for_pause }
 import ./support/stocking { four_games, nth_game, stocked }
 import ./support/watching { Stroke, strokes }
 
@@ -50,12 +50,9 @@ test "another number that has the very same crossings is covered too" {
 }
 
 test "a game of this piece that another tab finishes comes into the open book covered" {
-  tab = played("apprentice-6", [])
+  tab = begun("apprentice-6")
   tab.click("Sample book")
-  always(
-    () => tab.count(css("[data-dye=gold]")) == 0,
-    () => { _ = played("apprentice-6", ["E", "D", "F"]) },
-  )
+  always(() => tab.count(css("[data-dye=gold]")) == 0, () => { _ = played("apprentice-6", "EDF") })
   expect pictured(tab) == [false]
 }
 
@@ -100,8 +97,8 @@ fn without_pink(lace: [Stroke]) -> List<Stroke> {
 test "a kept game reopens as it was, and its picture and score agree with its review" {
   set_time_limit(120s)
   (code, answers) =
-    each(("apprentice-6", "E G F"), ("lacemaker-42", "A L F C"), ("virtuoso-42", "B G E G C"))
-  tab = played(code, answers.split(' ').list())
+    each(("apprentice-6", "EGF"), ("lacemaker-42", "ALFC"), ("virtuoso-42", "BGEGC"))
+  tab = played(code, answers)
   (first, lace) = (whole_review(tab), strokes(tab, ".whole-lace"))
   score = tab.texts(css(".headline p"))[0].cut_text(" · ").0
 
@@ -121,7 +118,7 @@ test "a review that takes another's place starts at its top, with the focus and 
   tab = stocked("/?piece=apprentice-42", four_games)
   tab.resize(390, 800)
   tab.set_storage_full(true)
-  play_through(tab, ["A", "A", "A"])
+  play_through(tab, "AAA")
   expect tab.has_text(role(:alert), "wasn’t saved")
   for (nth, score) in [(3, "2 of 3 right"), (4, "0 of 3 right")] {
     wait(3s)

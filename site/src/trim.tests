@@ -1,4 +1,4 @@
-import test_tabs { css, wait }
+import test_tabs { css }
 
 import ./support/stocking { nth_game, stocked }
 

@@ -2,7 +2,8 @@ import test_tabs { BrowserTab, css, open_tab, wait }
 
 import ./design { Design }
 import ./support/player {
-  answer, bobbin_order, bobbin_pose, gold_thread, heading, letters, place_of, wait_for_pause,
+  answer, begun, bobbin_order, bobbin_pose, gold_thread, heading, is_at_pause, letters, letters_in,
+  open_piece, place_of, wait_for_pause,
 }
 
 with test_tabs
@@ -19,7 +20,7 @@ test "one bobbin is shown as gold, and all turn plain when the game begins" {
 
 // Holds the bobbins in each way that there is, and carries on. At a pause there's nothing to hold.
 fn interrupt(tab: BrowserTab) {
-  is_asking = tab.count(css(".choice")) > 0
+  is_asking = is_at_pause(tab)
   for way in ["button", "key", "leaving", "help"] {
     if way == "button" and not tab.is_visible("Hold") { continue }
     match way {
@@ -43,8 +44,7 @@ fn interrupt(tab: BrowserTab) {
 
 test "no thread is colored from Begin to the last answer, however the game is interrupted" {
   set_time_limit(120s)
-  tab = open_tab("/?piece={each("apprentice", "virtuoso")}-42")
-  tab.set_frame_rate(20)
+  tab = open_piece("{each("apprentice", "virtuoso")}-42")
   colored = css("[data-dye]:not([data-dye=plain])")
   expect tab.count(colored) > 0
   tab.click("Begin")
@@ -81,14 +81,12 @@ test "two pieces that differ only in their gold look alike, and a right answer l
 
   var games = List<List<Look>>()
   for number in [96, 100] {
-    tab = open_tab("/?piece=apprentice-{number}")
-    tab.set_frame_rate(20)
-    tab.click("Begin")
+    tab = begun("apprentice-{number}")
 
     // Until the bobbins first move, the prompt still names the gold one.
     wait(2s)
     var seen = List<Look>()
-    for letter in ["F", "A", "B"] {
+    for letter in letters_in("FAB") {
       tab.click("Hold")
       seen.push(look_at(tab))
       tab.click("Carry on")
@@ -198,9 +196,7 @@ fn poses_by_thread(tab: BrowserTab) -> List<List<F64>> {
 
 test "whenever they're held, the bobbins wait a moment after Carry on, and then move" {
   set_time_limit(120s)
-  tab = open_tab("/?piece=apprentice-42")
-  tab.set_frame_rate(20)
-  tab.click("Begin")
+  tab = begun("apprentice-42")
   if each(false, true) { answer(tab, "A") }
   wait(200ms * each(0..10))
   tab.press("escape")
@@ -242,8 +238,7 @@ test "the bobbin that's painted last is one that's lifted" {
 }
 
 test "at the second pause, two bars are full and the third is empty" {
-  tab = open_tab("/?piece=apprentice-93104")
-  tab.click("Begin")
+  tab = begun("apprentice-93104")
   answer(tab, "A")
   wait_for_pause(tab)
   bars = [1, 2, 3].map(n => css("progress:nth-of-type({n})"))

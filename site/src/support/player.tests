@@ -1,5 +1,5 @@
 // Plays the page as a person would, knowing only what it shows. It uses none of the page's code.
-import test_tabs { BrowserTab, css, open_tab, wait }
+import test_tabs { BrowserTab, becomes_true, css, open_blank_tab, wait }
 
 pub const letters: List<Text> = [
   "A", "B", "C", "D", "E", "F", "G", "H", "I", "J", "K", "L", "M", "N", "O", "P",
@@ -50,30 +50,66 @@ pub fn bobbin_dye(tab: BrowserTab, thread: Int) -> Text {
   dye
 }
 
+// Opens the page at 20 frames a second, which makes a game quick to test. A test that needs every
+// frame uses `open_tab`. If the window is short, the page opens scrolled down to Begin.
+pub fn open_page(address: Str, window: (Int, Int)? = none, has_touch: Bool = false) -> BrowserTab {
+  tab = open_blank_tab()
+  if has_touch { tab.add_touch_screen() }
+  if window is some((width, height)) { tab.resize(width, height) }
+  tab.visit(address)
+  tab.set_frame_rate(20)
+  tab
+}
+
+// `code` names a piece, as in "apprentice-42".
+pub fn open_piece(code: Str, window: (Int, Int)? = none, has_touch: Bool = false) -> BrowserTab {
+  open_page("/?piece={code}", window: window, has_touch: has_touch)
+}
+
+// Opens a piece, and presses Begin.
+pub fn begun(code: Str) -> BrowserTab {
+  tab = open_piece(code)
+  tab.click("Begin")
+  tab
+}
+
+// Opens a piece, and plays it through to its review.
+pub fn played(code: Str, answers: Str) -> BrowserTab {
+  tab = open_piece(code)
+  play_through(tab, answers)
+  tab
+}
+
+// Plays the piece that's waiting for Begin, and waits until its review takes clicks.
+pub fn play_through(tab: BrowserTab, answers: Str) {
+  tab.click("Begin")
+  answer(tab, answers)
+  wait(1s)
+}
+
+// Clicks a bobbin at each of the next pauses. Tests write their answers as one letter for each
+// pause, as in "HDD".
+pub fn answer(tab: BrowserTab, answers: Str) {
+  for letter in letters_in(answers) {
+    wait_for_pause(tab)
+    tab.click("Bobbin {letter}")
+  }
+}
+
+pub fn letters_in(answers: Str) -> List<Text> { answers.bytes.map(byte => "{Char(byte)}") }
+
+pub fn is_at_pause(tab: BrowserTab) -> Bool { tab.count(css(".choice")) > 0 }
+
+// This is the usual wait, since it's quick. It returns up to 2 s after the pause has come.
 pub fn wait_for_pause(tab: BrowserTab) {
   for _ in 0..20 {
-    if tab.count(css(".choice")) > 0 { return }
+    if is_at_pause(tab) { return }
     wait(2s)
   }
 
   panic("the bobbins never paused")
 }
 
-pub fn answer(tab: BrowserTab, letter: Str) {
-  wait_for_pause(tab)
-  tab.click("Bobbin {letter}")
-}
-
-// Plays a whole game, and waits until its review takes clicks.
-pub fn played(code: Str, answers: [Str]) -> BrowserTab {
-  tab = open_tab("/?piece={code}")
-  play_through(tab, answers)
-  tab
-}
-
-pub fn play_through(tab: BrowserTab, answers: [Str]) {
-  tab.set_frame_rate(20)
-  tab.click("Begin")
-  for letter in answers { answer(tab, letter) }
-  wait(1s)
-}
+// This returns in the very frame in which the pause comes. It's slower, so use it only to time
+// something from that moment.
+pub fn wait_for_start_of_pause(tab: BrowserTab) { expect becomes_true(20s, () => is_at_pause(tab)) }

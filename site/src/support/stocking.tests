@@ -1,5 +1,7 @@
 // Puts games in a browser's storage, as earlier visits would have. It uses none of the page's code.
-import test_tabs { BrowserTab, css, open_tab }
+import test_tabs { BrowserTab, css }
+
+import ./player { open_page }
 
 // `game` is a piece and its answers, as in "apprentice-42 AEC" or "apprentice-42 HCC repeat".
 pub fn saved_text(serial: Int, game: Str) -> Text {
@@ -12,10 +14,9 @@ pub fn saved_text(serial: Int, game: Str) -> Text {
 
 // A tab at this address, in a browser that has saved these games, from the oldest on.
 pub fn stocked(address: Str, games: [Text]) -> BrowserTab {
-  tab = open_tab(address)
+  tab = open_page(address)
   for i, game in games { tab.store(:unsent, "book/{i + 1}", saved_text(i + 1, game)) }
   tab.reload()
-  tab.set_frame_rate(20)
   tab
 }
 

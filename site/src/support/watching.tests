@@ -2,14 +2,14 @@
 // It uses none of the page's own code.
 import test_tabs { BrowserTab, css, wait }
 
-import ./player { bobbin_order, bobbin_pose, numbers_in, reordered }
+import ./player { bobbin_order, bobbin_pose, is_at_pause, numbers_in, reordered }
 
 pub data Crossing { left: Int, over: Int, under: Int }
 
 // Watches until the next pause, and gives the crossings that were made together.
 pub fn watch_stretch(tab: BrowserTab) -> List<List<Crossing>> {
   var rows = List<List<Crossing>>(), before = bobbin_order(tab)
-  while tab.count(css(".choice")) == 0 {
+  while not is_at_pause(tab) {
     // The quickest row takes 150 ms, and has to be seen between its middle and its end.
     wait(50ms)
     now = reordered(tab, before)
