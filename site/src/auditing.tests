@@ -3,7 +3,7 @@
 import test_tabs { BrowserTab, css, wait }
 
 import ./support/player {
-  answer, bobbin_dye, gold_thread, heading, letters, letters_in, numbers_in, open_piece,
+  answer, bobbin_dye, center_of, gold_thread, heading, letters, letters_in, numbers_of, open_piece,
 }
 import ./support/watching { Stroke, crossings_in, loose_ends, trace_lace }
 
@@ -12,10 +12,6 @@ with test_tabs
 // One stretch of the traced lace. `watched` and `chosen` are threads, and `meetings` has the rows
 // in which they cross.
 data Leg { pause: Int, from: Int, to: Int, watched: Int, chosen: Int, meetings: List<Int> }
-
-fn number(tab: BrowserTab, selector: Str, attribute: Str) -> F64 {
-  numbers_in(tab.attribute(css(selector), attribute) else panic("no {attribute}"))[0]
-}
 
 // The threads from left to right, below this row.
 fn order_below(row: [Stroke]) -> List<Int> {
@@ -52,8 +48,9 @@ fn check_rings(tab: BrowserTab, lace: [List<Stroke>], leg: Leg) -> Int {
   for i, row in leg.meetings {
     ring = "{marks} circle:nth-child({i + 1})"
     (a, b) = (lace[row][leg.watched], lace[row][leg.chosen])
-    expect number(tab, ring, "cx").is_near((a.top.0 + a.bottom.0 + b.top.0 + b.bottom.0) / 4.0, 2.0)
-    expect number(tab, ring, "cy").is_near((a.top.1 + a.bottom.1) / 2.0, 0.1)
+    (x, y) = center_of(tab, ring)
+    expect x.is_near((a.top.0 + a.bottom.0 + b.top.0 + b.bottom.0) / 4.0, 2.0)
+    expect y.is_near((a.top.1 + a.bottom.1) / 2.0, 0.1)
     if tab.count(css("{ring}.blamed")) == 1 { blamed.push(row) }
   }
 
@@ -109,7 +106,7 @@ fn check_outcome(tab: BrowserTab, last_row: [Stroke], leg: Leg, gold: Int) {
   expect tab.texts(css(".outcome"))[leg.pause - 1]
     == "You chose {letter_below(last_row, leg.chosen)}, {truth} was gold."
   pin = ".whole-lace [data-pause='{leg.pause}'] .answer"
-  expect (number(tab, pin, "cx"), number(tab, pin, "cy")) == last_row[leg.chosen].bottom
+  expect center_of(tab, pin) == last_row[leg.chosen].bottom
   expect tab.texts(css(".pause-line.right")).has("{leg.pause}") == (leg.chosen == gold)
 }
 
@@ -135,7 +132,7 @@ fn play_and_trace(code: Str, answers: Str) -> (BrowserTab, List<List<Stroke>>, L
   gold = gold_thread(tab)
   lengths = List.filled_by(
     answers.size,
-    i => number(tab, "progress:nth-of-type({i + 1})", "max").to_int_clamped(),
+    i => numbers_of(tab, "progress:nth-of-type({i + 1})", "max")[0].to_int_clamped(),
   )
   tab.click("Begin")
   answer(tab, answers)

@@ -1,6 +1,6 @@
 import test_tabs { BrowserTab, css, wait }
 
-import ./support/player { letters, numbers_in, played }
+import ./support/player { center_of, letters, numbers_of, played }
 import ./support/watching { loose_ends, strokes, trace_lace }
 
 with test_tabs
@@ -8,21 +8,17 @@ with test_tabs
 // These answers are right, then a slip, and then still astray.
 fn game_with_one_slip() -> BrowserTab { played("apprentice-93104", "GBC") }
 
-fn numbers(tab: BrowserTab, selector: Str, attribute: Str) -> List<F64> {
-  numbers_in(tab.attribute(css(selector), attribute) else panic("no {attribute}"))
-}
-
 test "each pause's line runs through its answer, and its loupe is on the slip or the answer" {
   tab = game_with_one_slip()
   for pause in 1..=3 {
     marks = ".whole-lace [data-pause='{pause}']"
-    line = numbers(tab, ".pause-line:nth-child({pause}) path", "d")
-    expect line[1] == numbers(tab, "{marks} .answer", "cy")[0]
+    line = numbers_of(tab, ".pause-line:nth-child({pause}) path", "d")
+    expect line[1] == center_of(tab, "{marks} .answer").1
 
-    subject = if pause == 2 { "{marks} .blamed" } else { "{marks} .answer" }
-    box = numbers(tab, ".finding:nth-child({pause}) .loupe", "viewBox")
-    expect (box[0] + box[2] / 2.0).is_near(numbers(tab, subject, "cx")[0], 0.1)
-    expect (box[1] + box[3] / 2.0).is_near(numbers(tab, subject, "cy")[0], 0.1)
+    (x, y) = center_of(tab, if pause == 2 { "{marks} .blamed" } else { "{marks} .answer" })
+    box = numbers_of(tab, ".finding:nth-child({pause}) .loupe", "viewBox")
+    expect (box[0] + box[2] / 2.0).is_near(x, 0.1)
+    expect (box[1] + box[3] / 2.0).is_near(y, 0.1)
   }
 
   expect tab.texts(css(".pause-line.right")) == ["1"]
@@ -62,7 +58,7 @@ test "each loose end goes on from its thread, in that thread's color" {
   ends = drawn[0].map(it => (it.top, it.dye)) + drawn[drawn.size - 1].map(it => (it.bottom, it.dye))
   expect tab.count(css(".whole-lace .fringe")) == ends.size
   for i, end in ends {
-    start = numbers(tab, ".whole-lace .fringe[data-dye={end.1}]:nth-of-type({i + 1})", "d")
+    start = numbers_of(tab, ".whole-lace .fringe[data-dye={end.1}]:nth-of-type({i + 1})", "d")
     expect (start[0], start[1]) == end.0
   }
 }
@@ -72,7 +68,7 @@ test "each loupe shows just what the lace has there" {
   whole = strokes(tab, ".whole-lace")
   for pause in 1..=3 {
     loupe = ".finding:nth-child({pause}) .loupe"
-    box = numbers(tab, loupe, "viewBox")
+    box = numbers_of(tab, loupe, "viewBox")
     shown = strokes(tab, loupe)
     in_view = whole.filter(it => it.bottom.1 > box[1] and it.top.1 < box[1] + box[3])
     expect in_view.size > 0 and in_view.all(it => shown.has(it))
@@ -104,8 +100,8 @@ test "each letter is at the tip of the loose end that leaves the lace from its p
   set_time_limit(120s)
   tab = played("virtuoso-42", "BGEGC")
   labels = tab.texts(css(".end-letter"))
-  points = List.filled_by(32, i => numbers(tab, ".end-letter:nth-child({i + 1})", "transform"))
-  curves = List.filled_by(32, i => numbers(tab, ".whole-lace .fringe:nth-of-type({i + 1})", "d"))
+  points = List.filled_by(32, i => numbers_of(tab, ".end-letter:nth-child({i + 1})", "transform"))
+  curves = List.filled_by(32, i => numbers_of(tab, ".whole-lace .fringe:nth-of-type({i + 1})", "d"))
   for i, curve in curves.sorted_by(it => (it[1], it[0])) {
     distances = points.map(it => (it[0] - curve[6]).hypot(it[1] - curve[7]))
     nearest = distances.find_where(it => it == distances.min()) else panic("no letters")

@@ -1,8 +1,9 @@
 import codec
 import sha256
-import test_tabs { BrowserTab, css, open_tab, role, wait }
+import test_tabs { css, open_tab, role, wait }
 
-import ./support/player { answer, open_page, play_through }
+import ./support/player { answer, name_on_cloth, open_page, play_through }
+import ./support/samples { design_named }
 
 test "a code reads back as its design" (design: Design) {
   expect design_of(code_of(design)) == design
@@ -10,7 +11,7 @@ test "a code reads back as its design" (design: Design) {
 
 // All that a player could notice about the piece that a code opens.
 fn spelled_out(code: Str) -> Text {
-  piece = (design_of(code) else panic("{code} no longer opens")).piece()
+  piece = design_named(code).piece()
   var text = "{piece.pattern.bobbins} bobbins, gold {piece.gold}, pauses {spaced(piece.pauses)}"
   for row in piece.pattern.rows {
     text.add("; {row.turn.name} {spaced(row.lefts)} in {row.millis}")
@@ -39,11 +40,11 @@ test "links that were already sent still open the same pieces" {
 
 test "a link opens its piece, until another is started" with test_tabs {
   tab = open_tab("/?piece=virtuoso-42")
-  expect tab.texts(css(".cover text")) == ["Virtuoso’s piece no. 42"]
+  expect name_on_cloth(tab) == "Virtuoso’s piece no. 42"
   tab.click("Lacemaker")
-  started = tab.texts(css(".cover text"))
+  started = name_on_cloth(tab)
   tab.reload()
-  expect tab.texts(css(".cover text")) == started
+  expect name_on_cloth(tab) == started
 }
 
 const apology = "That link doesn’t name a piece, so here’s a new one."
@@ -51,8 +52,6 @@ const apology = "That link doesn’t name a piece, so here’s a new one."
 test "a link that was copied with a full stop says that it names no piece" with test_tabs {
   expect open_tab("/?piece=virtuoso-42.").is_visible(apology)
 }
-
-fn cover(tab: BrowserTab) -> Text { tab.texts(css(".cover text"))[0] }
 
 test "a damaged link gives an apprentice's piece, and says so" with test_tabs {
   code = each(
@@ -94,9 +93,10 @@ test "a link opens the piece that it names, and with any damage says that it can
 
   tab = open_tab("/?{query}")
   if mishap is :intact | :padded | :tagged {
-    expect cover(tab) == "{level.title}’s piece no. {number}" and not tab.is_visible(apology)
+    expect name_on_cloth(tab) == "{level.title}’s piece no. {number}"
+      and not tab.is_visible(apology)
   } else {
-    expect cover(tab).starts_with("Apprentice’s piece") and tab.is_visible(apology)
+    expect name_on_cloth(tab).starts_with("Apprentice’s piece") and tab.is_visible(apology)
   }
 }
 
@@ -109,7 +109,7 @@ test "an address that's whole, or asks for no piece, gets no apology" with test_
     ("/?piece=virtuoso-42&from=mail", "Virtuoso’s piece no. 42"),
   )
   tab = open_tab(address)
-  expect cover(tab).starts_with(name) and not tab.is_visible(apology)
+  expect name_on_cloth(tab).starts_with(name) and not tab.is_visible(apology)
 }
 
 test "the apology stays until Begin or another level, and never comes back" with test_tabs {

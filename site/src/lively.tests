@@ -1,9 +1,7 @@
 import ./design { Design }
-import ./link { design_of }
 import ./pattern { Pattern, turn_at }
 import ./support/player { letters }
-
-fn piece_named(code: Str) -> Piece { (design_of(code) else panic("no such piece")).piece() }
+import ./support/samples { design_named }
 
 // The letters that the gold visits in each stretch, in the alphabet's order.
 fn letters_visited(piece: Piece) -> List<Text> {
@@ -54,7 +52,7 @@ test "a piece is lively just when a plain count of its places says so" (design: 
 }
 
 test "a piece whose gold only goes back and forth between two places is dull" {
-  piece = piece_named("virtuoso-31339")
+  piece = design_named("virtuoso-31339").piece()
   expect letters_visited(piece) == ["IJ", "IJ", "IJ", "IJ", "IJ"] and not is_lively(piece)
 }
 
@@ -64,12 +62,12 @@ test "a piece may be only just lively, over the whole of it or in one stretch" {
     ("lacemaker-172", "EFG ABCDE ABCD ABCD"),
     ("apprentice-6", "ABC ABCDEFGH CDEFGH"),
   )
-  piece = piece_named(code)
+  piece = design_named(code).piece()
   expect letters_visited(piece).join(" ") == stretches and is_lively(piece)
 }
 
 test "a stretch may end where it began" {
-  piece = piece_named("apprentice-1")
+  piece = design_named("apprentice-1").piece()
   expect piece.pauses.all(end => piece.gold_place(end) == piece.gold) and is_lively(piece)
 }
 

@@ -2,7 +2,7 @@
 import test_tabs { BrowserTab, css }
 
 import ./support/player {
-  answer, begun, bobbin_order, bobbin_pose, letters, numbers_in, open_piece, wait_for_pause,
+  answer, begun, bobbin_order, bobbin_pose, letters, numbers_of, open_piece, wait_for_pause,
 }
 import ./support/watching { Stroke, strokes, trace_lace }
 
@@ -50,8 +50,7 @@ test "the pointer answers with the bobbin that it's on" {
     tab.pointer_down()
     tab.pointer_up()
     expect tab.texts(css(".pause"))[pause] == letters[place]
-    outline = tab.attribute(css(".chosen"), "transform") else ""
-    expect numbers_in(outline) == bobbin_pose(tab, thread)
+    expect numbers_of(tab, ".chosen", "transform") == bobbin_pose(tab, thread)
   }
 }
 
@@ -90,9 +89,9 @@ fn undyed(curves: [Stroke]) -> List<Stroke> {
 
 // Where the thread that runs to this bobbin's head leaves the lace, in the lace's own units.
 fn leash_top(tab: BrowserTab, thread: Int) -> F64 {
-  leash = numbers_in(tab.attribute(css("[data-thread='{thread}'] .leash"), "d") else "")
+  leash = numbers_of(tab, "[data-thread='{thread}'] .leash", "d")
   expect leash[2..] == bobbin_pose(tab, thread)[..2]
-  scale = numbers_in(tab.attribute(css(".pillow > g:first-child"), "transform") else "")[2]
+  scale = numbers_of(tab, ".pillow > g:first-child", "transform")[2]
   leash[0] / scale
 }
 

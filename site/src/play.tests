@@ -2,18 +2,15 @@
 import test_tabs { BrowserTab, css, open_tab, role, wait }
 
 import ./lively { looks_lively }
-import ./support/player { heading, letters, open_piece, play_through, played }
+import ./support/player { code_on_cloth, heading, letters, open_piece, play_through, played }
+import ./support/samples { design_named }
 import ./support/stocking { nth_game, stocked }
 
 with test_tabs
 
-// The piece that's waiting for Begin, by the name on its cloth.
-fn on_pillow(tab: BrowserTab) -> Design {
-  (title, some(number)) = tab.texts(css(".cover text"))[0].cut_text("’s piece no. ") else {
-    panic("no name")
-  }
-
-  shown = design_of("{title.lower_ascii()}-{number}") else panic("no such piece")
+// The piece that's waiting for Begin. Its cloth and its gold bobbin have to agree on which it is.
+fn waiting_design(tab: BrowserTab) -> Design {
+  shown = design_named(code_on_cloth(tab))
   expect heading(tab) == "Bobbin {letters[shown.piece().gold]} carries the gold thread."
   shown
 }
@@ -46,7 +43,7 @@ test "200 new pieces of a level are all lively, and as varied as before" {
       }
     }
 
-    given.push(on_pillow(tab))
+    given.push(waiting_design(tab))
     expect tab.count(role(:alert)) == 0
   }
 
@@ -60,7 +57,7 @@ test "moving up gives a lively piece" {
   tab = played("apprentice-6", "BGC")
   for _ in 0..30 {
     tab.click("Move up to Lacemaker")
-    expect on_pillow(tab).level == :lacemaker and looks_lively(on_pillow(tab))
+    expect waiting_design(tab).level == :lacemaker and looks_lively(waiting_design(tab))
     open_newest_game(tab)
   }
 }
@@ -70,7 +67,7 @@ test "a damaged link gives a lively piece, and still has its sentence" {
   tab = open_tab("/")
   for _ in 0..40 {
     tab.visit("/?piece=virtuoso-42.")
-    expect on_pillow(tab).level == :apprentice and looks_lively(on_pillow(tab))
+    expect waiting_design(tab).level == :apprentice and looks_lively(waiting_design(tab))
     expect tab.texts(role(:alert)) == ["That link doesn’t name a piece, so here’s a new one."]
   }
 }
@@ -83,15 +80,15 @@ test "pieces that are only just lively play as they did" {
     ("apprentice-1", "C", "CCC", "12 26 44"),
   )
   tab = open_piece(code)
-  expect code_of(on_pillow(tab)) == code and heading(tab).starts_with("Bobbin {gold} ")
-  expect on_pillow(tab).piece().pauses.map(row => "{row}").join(" ") == rows
+  expect code_of(waiting_design(tab)) == code and heading(tab).starts_with("Bobbin {gold} ")
+  expect waiting_design(tab).piece().pauses.map(row => "{row}").join(" ") == rows
   play_through(tab, answers)
   expect tab.texts(css(".headline p"))[0].starts_with("{answers.size} of {answers.size} right")
 }
 
 test "a dull piece still opens by its link, and from the book with the verdicts that it had" {
   tab = stocked("/?piece=virtuoso-31339", ["virtuoso-31339 JIIIA"])
-  expect code_of(on_pillow(tab)) == "virtuoso-31339" and tab.count(role(:alert)) == 0
+  expect code_of(waiting_design(tab)) == "virtuoso-31339" and tab.count(role(:alert)) == 0
   open_newest_game(tab)
   expect tab.texts(css(".headline p, .outcome")) == [
     "3 of 5 right · 426 crossings · piece no. 31339",
@@ -102,5 +99,5 @@ test "a dull piece still opens by its link, and from the book with the verdicts 
     "You chose A, but J was gold.",
   ]
   tab.click("Same piece again")
-  expect code_of(on_pillow(tab)) == "virtuoso-31339"
+  expect code_of(waiting_design(tab)) == "virtuoso-31339"
 }

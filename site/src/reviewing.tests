@@ -1,11 +1,10 @@
 import test_tabs { BrowserTab, css, wait }
 
-import ./link { design_of }
-import ./piece { Piece }
 import ./support/player {
-  gold_thread, heading, letters, numbers_in, open_page, open_piece, place_of, play_through,
-  wait_for_pause,
+  center_of, code_on_cloth, gold_thread, heading, letters, name_on_cloth, open_page, open_piece,
+  place_of, play_through, wait_for_pause,
 }
+import ./support/samples { design_named }
 import ./support/watching { Crossing, crossings_in, trace_lace, watch_stretch }
 
 with test_tabs
@@ -13,10 +12,6 @@ with test_tabs
 fn choose_thread(tab: BrowserTab, thread: Int) {
   wait_for_pause(tab)
   tab.click("Bobbin {letters[place_of(tab, thread)]}")
-}
-
-fn center_of(tab: BrowserTab, selector: Str) -> List<F64> {
-  ["cx", "cy"].flat_map(name => numbers_in(tab.attribute(css(selector), name) else ""))
 }
 
 fn rows_where_met(rows: [List<Crossing>], a: Int, b: Int) -> List<Int> {
@@ -27,17 +22,11 @@ fn rows_where_met(rows: [List<Crossing>], a: Int, b: Int) -> List<Int> {
     )
 }
 
-// The piece that's named on the cloth, as in "Virtuoso’s piece no. 42".
-fn named_piece(tab: BrowserTab) -> Piece {
-  code = tab.texts(css(".cover text"))[0].replace("’s piece no. ", "-").lower_ascii()
-  (design_of(code) else panic("the cloth names no piece")).piece()
-}
-
 test "the lace has just the crossings that the bobbins made, and the gold is where it began" {
   set_time_limit(4m)
   tab = open_page("/")
   tab.click(each("Apprentice", "Lacemaker", "Virtuoso"))
-  named = named_piece(tab)
+  named = design_named(code_on_cloth(tab)).piece()
   gold = gold_thread(tab)
   tab.click("Begin")
   var played = List<List<Crossing>>(), pauses = List<Int>()
@@ -70,8 +59,7 @@ test "a wrong thread is blamed on a crossing with the gold, or else on none" {
 
   drawn = trace_lace(tab).map(row => row[wrong])
   titles = tab.texts(css("h3"))
-  (pin_x, pin_y) = drawn[played.size - 1].bottom
-  expect center_of(tab, ".whole-lace [data-pause='1'] .answer") == [pin_x, pin_y]
+  expect center_of(tab, ".whole-lace [data-pause='1'] .answer") == drawn[played.size - 1].bottom
   expect tab.texts(css(".outcome"))[0] == outcome and tab.has_text(css(".headline"), "0 of 3 right")
   expect titles[1..] == ["Pause 2 Still astray", "Pause 3 Still astray"]
 
@@ -83,10 +71,10 @@ test "a wrong thread is blamed on a crossing with the gold, or else on none" {
   }
 
   row = drawn.find_where(it => it.dye == "strayed") else panic("the wrong thread isn't colored")
-  ring = center_of(tab, ".whole-lace .blamed")
+  (ring_x, ring_y) = center_of(tab, ".whole-lace .blamed")
   expect meetings.has(row) and titles[0] == "Pause 1 A slip at row {row + 1}"
-  expect drawn[row].top.1 < ring[1] < drawn[row].bottom.1
-  expect ring[0].is_near((drawn[row].top.0 + drawn[row].bottom.0) / 2.0, 3.0)
+  expect drawn[row].top.1 < ring_y < drawn[row].bottom.1
+  expect ring_x.is_near((drawn[row].top.0 + drawn[row].bottom.0) / 2.0, 3.0)
   expect tab.count(css(".whole-lace .rival")) == meetings.size - 1
   rivals = if meetings.size == 1 { "No other crossing" } else { "of {meetings.size} crossings" }
   expect tab.has_text(css(".why"), rivals)
@@ -107,13 +95,13 @@ test "someone who keeps to the gold is blamed for nothing, and is offered the ne
 
 test "the same piece can be played again, or a new one" {
   tab = open_page("/")
-  name = tab.texts(css(".cover text"))
+  name = name_on_cloth(tab)
   tab.click("Begin")
   for _ in 0..3 { choose_thread(tab, 0) }
   wait(2s)
   button = each("Same piece again", "New piece")
   tab.click(button)
-  expect (tab.texts(css(".cover text")) == name) == (button == "Same piece again")
+  expect (name_on_cloth(tab) == name) == (button == "Same piece again")
   expect tab.texts(css(".pause")) == ["?", "?", "?"] and tab.is_focused("Begin")
 }
 

@@ -1,6 +1,8 @@
 import test_tabs { BrowserTab, css, role, wait }
 
-import ./support/player { answer, begun, heading, open_piece, play_through, wait_for_pause }
+import ./support/player {
+  answer, begun, heading, name_on_cloth, open_piece, play_through, wait_for_pause,
+}
 import ./support/stocking { hundred_games, saved_text, stocked }
 
 with test_tabs
@@ -86,7 +88,7 @@ test "an address with no piece opens the newest game's level, and links work as 
     ("/?piece=", "Apprentice’s piece", 1),
   )
   tab = stocked(address, ["lacemaker-1 AAAA", "virtuoso-42 BGEGC", "lacemaker-0 AAAA"])
-  cover = tab.texts(css(".cover text"))[0]
-  expect cover.starts_with(name) and cover != "Virtuoso’s piece no. 42"
+  shown = name_on_cloth(tab)
+  expect shown.starts_with(name) and shown != "Virtuoso’s piece no. 42"
   expect tab.count(role(:alert)) == apologies and tab.is_visible("Begin")
 }

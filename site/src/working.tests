@@ -3,7 +3,7 @@ import test_tabs { BrowserTab, css, open_tab, wait }
 import ./design { Design }
 import ./support/player {
   answer, begun, bobbin_order, bobbin_pose, gold_thread, heading, is_at_pause, letters, letters_in,
-  open_piece, place_of, wait_for_pause,
+  name_on_cloth, numbers_of, open_piece, place_of, wait_for_pause,
 }
 
 with test_tabs
@@ -69,7 +69,7 @@ test "no thread is colored from Begin to the last answer, however the game is in
 data Look { words: Text, elements: Int, poses: List<List<F64>> }
 
 fn look_at(tab: BrowserTab) -> Look {
-  words = tab.texts(css("main"))[0].replace(tab.texts(css(".cover text"))[0], "")
+  words = tab.texts(css("main"))[0].replace(name_on_cloth(tab), "")
   poses = bobbin_order(tab).map(thread => bobbin_pose(tab, thread))
   Look { words, elements: tab.count(css("main *")), poses }
 }
@@ -233,8 +233,7 @@ test "the bobbin that's painted last is one that's lifted" {
   tab = open_tab("/")
   tab.click("Begin")
   wait(1500ms)
-  top = tab.attribute(css("[data-thread]:nth-last-child(2) .bobbin"), "transform") else ""
-  expect player.numbers_in(top)[3] > 1.0
+  expect numbers_of(tab, "[data-thread]:nth-last-child(2) .bobbin", "transform")[3] > 1.0
 }
 
 test "at the second pause, two bars are full and the third is empty" {

@@ -7,15 +7,34 @@ pub const letters: List<Text> = [
 
 pub fn heading(tab: BrowserTab) -> Text { tab.texts(css("main h2"))[0] }
 
+// The name on the pillow's cloth, as in "Virtuoso’s piece no. 42".
+pub fn name_on_cloth(tab: BrowserTab) -> Text {
+  [name] = tab.texts(css(".cover text")) else { panic("there isn't just one cloth") }
+  name
+}
+
+// The same as a link would give it, as in "virtuoso-42".
+pub fn code_on_cloth(tab: BrowserTab) -> Text {
+  (title, some(number)) = name_on_cloth(tab).cut_text("’s piece no. ") else { panic("no name") }
+  "{title.lower_ascii()}-{number}"
+}
+
+// The numbers in an attribute of the element that this selector matches.
+pub fn numbers_of(tab: BrowserTab, selector: Str, attribute: Str) -> List<F64> {
+  numbers_in(tab.attribute(css(selector), attribute) else panic("{selector} has no {attribute}"))
+}
+
+pub fn center_of(tab: BrowserTab, circle: Str) -> (F64, F64) {
+  (numbers_of(tab, circle, "cx")[0], numbers_of(tab, circle, "cy")[0])
+}
+
 pub fn numbers_in(text: Str) -> List<F64> {
   text.replace("(", " ").replace(")", " ").split(' ').list().filter_map(word => word.to_float())
 }
 
 // The numbers of a bobbin's transform, which are its x, y, angle and scale.
 pub fn bobbin_pose(tab: BrowserTab, thread: Int) -> List<F64> {
-  numbers_in(
-    tab.attribute(css("[data-thread='{thread}'] .bobbin"), "transform") else panic("no pose")
-  )
+  numbers_of(tab, "[data-thread='{thread}'] .bobbin", "transform")
 }
 
 // The threads of the bobbins that are drawn, from left to right.

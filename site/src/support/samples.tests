@@ -1,6 +1,11 @@
-// Small pieces whose crossings can be followed by hand. These are built by the page's own code.
+// Pieces to test with. Unlike the other helpers, these are made by the page's own code.
+import ../design { Design }
+import ../link { design_of }
 import ../pattern { Pattern, turn_at }
 import ../piece { Piece }
+
+// `code` is as in "virtuoso-42".
+pub fn design_named(code: Str) -> Design { design_of(code) else panic("{code} names no piece") }
 
 // A pattern from the left places of each row's crossings. Every row takes half a second.
 pub fn pattern_of(bobbins: Size, rows: [List<Int>]) -> Pattern {

@@ -2,7 +2,7 @@
 // It uses none of the page's own code.
 import test_tabs { BrowserTab, css, wait }
 
-import ./player { bobbin_order, bobbin_pose, is_at_pause, numbers_in, reordered }
+import ./player { bobbin_order, bobbin_pose, is_at_pause, numbers_of, reordered }
 
 pub data Crossing { left: Int, over: Int, under: Int }
 
@@ -50,10 +50,9 @@ pub fn strokes(tab: BrowserTab, within: Str) -> List<Stroke> {
   var found = List<Stroke>()
   for layer in ["resting", "under", "over"] {
     for dye in ["plain", "strayed", "gold"] {
-      target = css("{within} [data-layer={layer}][data-dye={dye}]")
-      if tab.count(target) == 0 { continue }
-      numbers = numbers_in(tab.attribute(target, "d") else panic("no outline"))
-      for n in numbers.chunks(8) {
+      path = "{within} [data-layer={layer}][data-dye={dye}]"
+      if tab.count(css(path)) == 0 { continue }
+      for n in numbers_of(tab, path, "d").chunks(8) {
         found.push(Stroke { top: (n[0], n[1]), bottom: (n[6], n[7]), layer, dye })
       }
     }
@@ -85,9 +84,9 @@ pub fn crossings_in(row: [Stroke]) -> List<Crossing> {
 // The colors of the loose ends before the first row, and of those after the last, from the left.
 pub fn loose_ends(tab: BrowserTab, within: Str) -> (List<Text>, List<Text>) {
   ends = List.filled_by(tab.count(css("{within} .fringe")), i => {
-    target = css("{within} .fringe:nth-of-type({i + 1})")
-    at = numbers_in(tab.attribute(target, "d") else panic("no outline"))
-    (at[1], at[0], tab.attribute(target, "data-dye") else panic("no dye"))
+    path = "{within} .fringe:nth-of-type({i + 1})"
+    at = numbers_of(tab, path, "d")
+    (at[1], at[0], tab.attribute(css(path), "data-dye") else panic("no dye"))
   })
 
   dyes = ends.sorted_by(it => (it.0, it.1)).map(it => it.2)
