@@ -48,10 +48,10 @@ fn expect_whole_game(tab: BrowserTab, width: Int, height: Int, pillow: BoundingB
   }
 }
 
-// Before the words could go beside it, a short window's pillow was 240 px high, and had room to
-// spare at its sides. This is the distance that it gave from the first bobbin's beads to the
-// last's.
-const old_fan_width = 325.8
+// The distance from the first of sixteen bobbins' beads to the last's, on a pillow that has its
+// least height of 240 px and room to spare at its sides. The words beside it mustn't squeeze it
+// past that.
+const least_fan_width = 325.8
 
 fn fan_width(tab: BrowserTab) -> F64 {
   beads = tab.bounding_boxes(css(".bead.large")).map(box => box.x).sorted()
@@ -63,7 +63,7 @@ test "in a window of 844 by 390, a whole game is in view without scrolling" {
   tab = open_piece("virtuoso-42", window: (844, 390), has_touch: each(true, false))
   pillow = tab.bounding_box(css(".pillow"))
   drawn = tab.bounding_boxes(css(".winding, .bead.large, .letter"))
-  expect drawn.size == 3 * 16 and fan_width(tab) >= old_fan_width
+  expect drawn.size == 3 * 16 and fan_width(tab) >= least_fan_width
   for box in drawn {
     expect pillow.x <= box.x and box.x + box.width <= pillow.x + pillow.width
     expect pillow.y <= box.y and box.y + box.height <= pillow.y + pillow.height
@@ -86,13 +86,13 @@ test "in a window of 844 by 390, a whole game is in view without scrolling" {
   }
 }
 
-test "on other phones on their sides, Begin is in view too, and the bobbins are no smaller" {
+test "on other phones on their sides, Begin is in view too, and the bobbins aren't squeezed" {
   set_time_limit(120s)
   tab = open_piece("virtuoso-42", has_touch: true)
   for (width, height) in [(641, 390), (667, 375), (740, 375), (844, 340), (932, 430), (1024, 456)] {
     tab.resize(width, height)
     expect_whole_game(tab, width, height, tab.bounding_box(css(".pillow")))
-    expect fan_width(tab) >= old_fan_width
+    expect fan_width(tab) >= least_fan_width
   }
 }
 

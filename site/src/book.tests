@@ -10,7 +10,7 @@ fn book_of(texts: [Text]) -> Book {
 }
 
 // People have games saved in this form, so if this fails, mend the code.
-test "a game that's already saved still reads as it did" {
+test "a saved game's text reads as its piece, answers and date" {
   design = Design { level: :apprentice, number: 42 }
   expect book_of([good]).entries.map(it => it.kept)
     == [Kept { serial: 7, design, answers: [0, 4, 2], day: date("2027-01-08"), is_repeat: false }]

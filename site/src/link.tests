@@ -29,9 +29,9 @@ fn fingerprint(level: Str) -> Text {
   codec.hex(sha256.sha256(text)[..8])
 }
 
-// These were recorded from the page as it first went out. If one changes, so have the pieces behind
-// links that people have sent, so mend the code and leave these as they are.
-test "links that were already sent still open the same pieces" {
+// People have sent links to these pieces, so if this fails, mend the code and leave the
+// fingerprints as they are.
+test "links open the pieces that are recorded here" {
   expect spelled_out("lacemaker-42")
     .starts_with("12 bobbins, gold 7, pauses 13 29 48 72; cross 1 5 9 in 500;")
   expect ["apprentice", "lacemaker", "virtuoso"].map(fingerprint)

@@ -21,7 +21,7 @@ fn open_newest_game(tab: BrowserTab) {
   wait(1s)
 }
 
-test "200 new pieces of a level are all lively, and as varied as before" {
+test "200 new pieces of a level are all lively, nearly all differ, and start on every inner letter" {
   set_time_limit(4m)
   (level, kept, starts) = each(
     (Level.apprentice, "apprentice-6 EDF", "CDEF"),
@@ -62,7 +62,7 @@ test "moving up gives a lively piece" {
   }
 }
 
-test "a damaged link gives a lively piece, and still has its sentence" {
+test "a damaged link gives a lively piece, along with its sentence" {
   set_time_limit(120s)
   tab = open_tab("/")
   for _ in 0..40 {
@@ -72,7 +72,7 @@ test "a damaged link gives a lively piece, and still has its sentence" {
   }
 }
 
-test "pieces that are only just lively play as they did" {
+test "pieces that are only just lively open by their links, and can be played perfectly" {
   set_time_limit(120s)
   (code, gold, answers, rows) = each(
     ("apprentice-331", "F", "HFD", "11 27 44"),
@@ -86,7 +86,7 @@ test "pieces that are only just lively play as they did" {
   expect tab.texts(css(".headline p"))[0].starts_with("{answers.size} of {answers.size} right")
 }
 
-test "a dull piece still opens by its link, and from the book with the verdicts that it had" {
+test "a dull piece opens by its link, and from the book with its verdicts" {
   tab = stocked("/?piece=virtuoso-31339", ["virtuoso-31339 JIIIA"])
   expect code_of(waiting_design(tab)) == "virtuoso-31339" and tab.count(role(:alert)) == 0
   open_newest_game(tab)

@@ -79,7 +79,7 @@ test "a game that can't be saved has its review, says so, and pushes nothing out
     == [saved_text(101, "apprentice-42 HCC repeat")]
 }
 
-test "an address with no piece opens the newest game's level, and links work as they did" {
+test "the newest game sets the level only when the address has no piece" {
   (address, name, apologies) = each(
     ("/", "Virtuoso’s piece", 0),
     ("/?from=mail", "Virtuoso’s piece", 0),
