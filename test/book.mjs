@@ -3,16 +3,7 @@
 import assert from "node:assert/strict";
 
 import { withTab } from "./support/chromium.mjs";
-
-// Makes 99 more games like the one that's saved, each of a piece of its own.
-function fillBook() {
-  const key = Object.keys(localStorage).find((it) => it.includes("book/"));
-  const game = JSON.parse(localStorage[key]);
-  for (let serial = 2; serial <= 100; serial++) {
-    const design = { ...game.design, number: 1000 + serial };
-    localStorage[`${key}-${serial}`] = JSON.stringify({ ...game, serial, design });
-  }
-}
+import { playThrough, stockBook } from "./support/player.mjs";
 
 function countTones() {
   window.tones = 0;
@@ -24,13 +15,8 @@ function countTones() {
 }
 
 await withTab("/?piece=virtuoso-42", async (tab) => {
-  await tab.click("Begin");
-  for (const letter of "BGEGC") {
-    await tab.wait(10_000);
-    await tab.click(`Bobbin ${letter}`);
-  }
-  await tab.wait(1000);
-  await tab.run(fillBook);
+  await playThrough(tab, "BGEGC");
+  await stockBook(tab, Array.from({ length: 100 }, (_, i) => 1001 + i));
 
   // This is the time that the page's own thread has worked, so other programs don't add to it.
   await tab.send("Performance.enable", { timeDomain: "threadTicks" });

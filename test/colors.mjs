@@ -4,6 +4,7 @@
 import assert from "node:assert/strict";
 
 import { withTab } from "./support/chromium.mjs";
+import { playThrough } from "./support/player.mjs";
 
 const gold = "gold is rgb(255, 194, 51)";
 const linen = "plain is rgb(239, 233, 218)";
@@ -27,13 +28,8 @@ await withTab("/?piece=apprentice-6", async (tab) => {
   await expectPaints(".leash", "stroke", [gold, linen]);
   await expectPaints(".winding", "fill", [gold, linen]);
 
-  await tab.click("Begin");
-  for (const letter of "EDF") {
-    await tab.wait(10_000);
-    await tab.click(`Bobbin ${letter}`);
-  }
-
-  await tab.wait(3000);
+  await playThrough(tab, "EDF");
+  await tab.wait(2000);
   for (const within of [".whole-lace", ".loupe"]) {
     await expectPaints(`${within} [data-layer]`, "stroke", [gold, linen, pink]);
     await expectPaints(`${within} .fringe`, "stroke", [gold, linen, pink]);

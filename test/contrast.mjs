@@ -3,6 +3,7 @@
 import assert from "node:assert/strict";
 
 import { withTab } from "./support/chromium.mjs";
+import { playThrough } from "./support/player.mjs";
 
 // The icons are left out, since they take the theme's own color.
 const drawings = "svg:not(.paints, button:not(.swatch) *)";
@@ -66,11 +67,7 @@ await withTab("/?piece=apprentice-6", async (tab) => {
   await tab.resize(1280, 800);
   assert.ok((await see("white", "h1")).contrast < 1.3, "The page isn't white.");
   await expectLegible("main", 1);
-  await tab.click("Begin");
-  for (const letter of "BFC") {
-    await tab.wait(10_000);
-    await tab.click(`Bobbin ${letter}`);
-  }
+  await playThrough(tab, "BFC");
 
   // These are the lace, the legend's five keys and three loupes.
   await expectLegible("main", 9);

@@ -4,11 +4,12 @@ import assert from "node:assert/strict";
 import { setTimeout as sleep } from "node:timers/promises";
 
 import { withTab } from "./support/chromium.mjs";
+import { answer } from "./support/player.mjs";
 
 const scores = () => [...document.querySelectorAll(".score")].map((it) => it.textContent);
 
 // Stet copies each change to IndexedDB, and a read there waits for the writes that came before it.
-async function reachDisk() {
+async function finishWrites() {
   const done = (request) => new Promise((resolve) => (request.onsuccess = () => resolve(request.result)));
   for (const { name } of await indexedDB.databases()) {
     const database = await done(indexedDB.open(name));
@@ -20,20 +21,17 @@ async function reachDisk() {
 }
 
 // Chromium holds back its ordinary storage for five seconds or more, which is longer than this.
-async function settle(tab) {
+async function waitForDisk(tab) {
   await tab.wait(500);
   await sleep(1000);
-  await tab.run(reachDisk);
+  await tab.run(finishWrites);
   await tab.wait(500);
 }
 
 await withTab("/?piece=apprentice-6", async (tab, crash) => {
   await tab.click("Begin");
-  for (const letter of "BGC") {
-    await tab.wait(10_000);
-    await tab.click(`Bobbin ${letter}`);
-  }
-  await settle(tab);
+  await answer(tab, "BGC");
+  await waitForDisk(tab);
 
   tab = await crash();
   await tab.click("Sample book");
@@ -42,11 +40,11 @@ await withTab("/?piece=apprentice-6", async (tab, crash) => {
 
   for (const button of ["Empty the book", "Empty it"]) {
     await tab.click(button);
-    await settle(tab);
+    await waitForDisk(tab);
   }
 
   tab = await crash();
   await tab.click("Sample book");
-  await settle(tab);
+  await waitForDisk(tab);
   assert.ok(await tab.run(() => document.querySelector(".blank") !== null));
 });

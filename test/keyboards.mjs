@@ -3,6 +3,7 @@
 import assert from "node:assert/strict";
 
 import { withTab } from "./support/chromium.mjs";
+import { waitForPause } from "./support/player.mjs";
 
 const [alt, ctrl, meta, shift] = [1, 2, 4, 8];
 
@@ -31,11 +32,6 @@ await withTab("/", async (tab) => {
     await tab.click("Begin");
   }
 
-  const reachPause = () =>
-    tab.run(async () => {
-      while (!document.querySelector(".choice")) await clock.wait(100);
-    });
-
   // Presses the key that's in the place of this US letter, and gives the answer that it made, if any.
   async function press(key, place, modifiers = 0) {
     const answers = () => [...document.querySelectorAll(".answered, .outcome")].map((it) => it.textContent);
@@ -55,7 +51,7 @@ await withTab("/", async (tab) => {
   for (const [typed, modifiers] of [["ипс", 0], ["ИПС", shift], ["βγψ", 0]]) {
     await begin("apprentice-6");
     for (const [pause, place] of [..."BGC"].entries()) {
-      await reachPause();
+      await waitForPause(tab);
       for (const held of [ctrl, alt, meta]) await expectAnswer(undefined, typed[pause], place, modifiers | held);
       await expectAnswer(place, typed[pause], place, modifiers);
     }
@@ -63,10 +59,10 @@ await withTab("/", async (tab) => {
   }
 
   await begin("apprentice-6");
-  await reachPause();
+  await waitForPause(tab);
   await expectAnswer(undefined, "я", "Z");
   await expectAnswer("F", "а", "F");
-  await reachPause();
+  await waitForPause(tab);
   await expectAnswer(undefined, "q", "A");
   await expectAnswer(undefined, "ğ", "E");
   await expectAnswer("A", "a", "Q");
@@ -80,12 +76,12 @@ await withTab("/", async (tab) => {
       return [bobbin, key, places[i], name.endsWith("Shift") ? shift : 0];
     });
     await begin("virtuoso-42");
-    await reachPause();
+    await waitForPause(tab);
     for (const key of keys.filter(([meant]) => !meant)) await expectAnswer(...key);
 
     const answering = keys.filter(([meant]) => meant);
     for (let pause = 0; pause < 5 && answering.length > 0; pause++) {
-      await reachPause();
+      await waitForPause(tab);
       await expectAnswer(...answering[(3 * turn + 1 + 3 * pause) % answering.length]);
     }
   }

@@ -4,6 +4,7 @@
 import assert from "node:assert/strict";
 
 import { withTab } from "./support/chromium.mjs";
+import { waitForPause } from "./support/player.mjs";
 
 // The parts of the game that aren't wholly in the window.
 function cutOff() {
@@ -78,7 +79,7 @@ await withTab("/", async (tab) => {
         await tab.click(holding);
       }
 
-      await tab.wait(12_000);
+      await waitForPause(tab);
       assert.equal(await tab.heading(), "Which bobbin is gold?");
       await expectInPlace("at a pause");
       assert.equal(await tab.run(() => document.querySelectorAll(".keypad button").length), 16);

@@ -4,6 +4,7 @@
 import assert from "node:assert/strict";
 
 import { withTab } from "./support/chromium.mjs";
+import { playThrough, stockBook } from "./support/player.mjs";
 
 // Each copy then waits for `answerCopy`.
 function takeOverClipboard() {
@@ -22,14 +23,6 @@ function leftovers() {
   return [...document.body.querySelectorAll(":not(header, header *, main, main *)")]
     .filter((it) => it.checkVisibility() && it.children.length === 0 && it.textContent)
     .map((it) => it.textContent);
-}
-
-// Makes an older game like the one that's saved, of another piece.
-function keepAnotherGame() {
-  const key = Object.keys(localStorage).find((it) => it.includes("book/"));
-  const game = JSON.parse(localStorage[key]);
-  localStorage[key] = JSON.stringify({ ...game, serial: 2 });
-  localStorage[`${key}-1`] = JSON.stringify({ ...game, design: { ...game.design, number: 42 } });
 }
 
 await withTab("/?piece=apprentice-6", async (tab) => {
@@ -57,12 +50,7 @@ await withTab("/?piece=apprentice-6", async (tab) => {
   }
 
   await tab.run(takeOverClipboard);
-  await press("Begin");
-  for (const letter of "BGC") {
-    await tab.wait(10_000);
-    await press(`Bobbin ${letter}`);
-  }
-  await tab.wait(1000);
+  await playThrough(tab, "BGC");
 
   const link = await tab.run(() => `${location.origin}/?piece=apprentice-6`);
   const refused = `This browser wouldn’t copy it. The link is ${link}`;
@@ -73,7 +61,7 @@ await withTab("/?piece=apprentice-6", async (tab) => {
   await press("New piece");
   assert.deepEqual(await tab.run(notices), []);
 
-  await tab.run(keepAnotherGame);
+  await stockBook(tab, [42, 6]);
   await openKept(0);
   await tab.wait(1000);
   await copy(true);
