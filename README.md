@@ -248,7 +248,8 @@ to another app isn't tried.
   words and their button are all in view together, from the opening to the last pause, without your
   scrolling. Above 16 px, the title and the buttons beside it may be scrolled out of view, and the
   text stays larger than at 16. The page scrolls to the game when a piece opens, the phone is turned
-  or the font changes. `test/large_text.mjs` tries each size, and whole games at 18, 20 and 24 px.
+  or the font changes. `test/large_text.mjs` tries each size, and `test/large_text_games.mjs` plays
+  whole games at 18, 20 and 24 px.
 - The finished lace has its loose ends lettered by place, at both ends, and each pause's line names
   the row that it follows.
 - Tooltips are off during a stretch, since one would take the Escape that holds the bobbins.

@@ -144,6 +144,8 @@ async function openTab(browser, url) {
     settle: () => run(() => clock.settle()),
     resize: (width, height) =>
       send("Emulation.setDeviceMetricsOverride", { width, height, deviceScaleFactor: 1, mobile: false }),
+    setFontSize: (pixels) => send("Page.setFontSizes", { fontSizes: { standard: pixels } }),
+    boxOf: (selector) => run((it) => document.querySelector(it).getBoundingClientRect().toJSON(), selector),
   };
 }
 
