@@ -4,15 +4,7 @@ import assert from "node:assert/strict";
 
 import { withTab } from "./support/chromium.mjs";
 import { playThrough, stockBook } from "./support/player.mjs";
-
-function countTones() {
-  window.tones = 0;
-  const { start } = OscillatorNode.prototype;
-  OscillatorNode.prototype.start = function (when) {
-    window.tones++;
-    start.call(this, when);
-  };
-}
+import { listen } from "./support/tones.mjs";
 
 await withTab("/?piece=virtuoso-42", async (tab) => {
   await playThrough(tab, "BGEGC");
@@ -31,11 +23,11 @@ await withTab("/?piece=virtuoso-42", async (tab) => {
   assert.equal(await tab.run(() => document.querySelectorAll(".swatch .threads").length), 12);
 
   await tab.click("Close");
-  await tab.run(countTones);
+  const tones = await listen(tab);
   await tab.click("Sound");
   await tab.click("Sample book");
   await tab.run(() => document.querySelector(".swatch").click());
   await tab.wait(1000);
   assert.equal(await tab.run(() => location.search), "?piece=virtuoso-1100");
-  assert.equal(await tab.run(() => tones), 3, "Only the sound switch's own clack is heard");
+  assert.equal((await tones()).length, 3, "Only the sound switch's own clack is heard");
 });

@@ -1,6 +1,6 @@
 import test_tabs { BrowserTab, css, wait }
 
-import ./support/player { center_of, letters, numbers_of, played }
+import ./support/player { center_of, letters, numbers_of, open_piece, play_through, played }
 import ./support/watching { loose_ends, strokes, trace_lace }
 
 with test_tabs
@@ -106,5 +106,16 @@ test "each letter is at the tip of the loose end that leaves the lace from its p
     distances = points.map(it => (it[0] - curve[6]).hypot(it[1] - curve[7]))
     nearest = distances.find_where(it => it == distances.min()) else panic("no letters")
     expect labels[nearest] == letters[i % 16]
+  }
+}
+
+test "the lace lies on its side from a width of 768 px, and turns as the window changes" {
+  set_time_limit(120s)
+  tab = open_piece("apprentice-6", window: (768, 800))
+  play_through(tab, "BFC")
+  for (width, is_sideways) in [(768, true), (767, false), (768, true)] {
+    tab.resize(width, 800)
+    drawn = tab.bounding_box(css(".whole-lace .threads"))
+    expect (drawn.width > drawn.height) == is_sideways
   }
 }

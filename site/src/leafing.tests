@@ -151,6 +151,18 @@ test "the keyboard opens the book, turns its pages and chooses a game" {
   expect tab.address() == "/?piece=apprentice-5"
 }
 
+test "an arrow with Ctrl, Alt or Meta held turns no page" {
+  tab = stocked("/", thirty_games()[..13])
+  tab.click("Sample book")
+  for held in ["ctrl", "alt", "meta"] {
+    tab.press("{held}+right")
+    expect tab.is_visible("Page 1 of 2")
+  }
+
+  tab.press("right")
+  expect tab.is_visible("Page 2 of 2") and games(tab).size == 1
+}
+
 test "the book fits a phone, where a turned page starts at its top" {
   set_time_limit(120s)
   (width, height) = each((320, 480), (390, 800), (667, 300))

@@ -121,3 +121,27 @@ test "a replay that's playing has one pink bobbin at every frame, and changes it
   // The lace on the pillow keeps both threads pink in the slip's row.
   expect strokes(tab, ".pillow .threads:nth-child(3)").count(it => it.dye == "strayed") == 2
 }
+
+test "a replay opens two rows before its slip, and Play then starts from the top of the stretch" {
+  tab = played("apprentice-6", "BFC")
+  tab.click("Watch it again, up to pause 2")
+  expect shown(tab) == ["Row 18: twist", "Watch for the slip at row 20."]
+  wait(3s)
+  expect shown(tab)[0] == "Row 20: cross"
+  wait(2500ms)
+  expect shown(tab) == ["Row 22: cross", "From there, the pink bobbin leads to your answer."]
+  wait(2s)
+  expect shown(tab)[1] == "You chose F, but G was gold."
+  tab.click("Play")
+  expect shown(tab)[0] == "Row 12: cross"
+}
+
+test "a replay with no slip opens at the top of its stretch, and says which thread to follow" {
+  (answers, caption) = each(
+    ("BFC", "Here’s the way that the gold went."),
+    ("EED", "You’re following the pink bobbin."),
+  )
+  tab = played("apprentice-6", answers)
+  tab.click("Watch it again, up to pause 3")
+  expect shown(tab) == ["Row 24: cross", caption]
+}

@@ -2,7 +2,7 @@ import test_tabs { BrowserTab, css, wait }
 
 import ./support/player {
   center_of, code_on_cloth, gold_thread, heading, letters, name_on_cloth, open_page, open_piece,
-  place_of, play_through, wait_for_pause,
+  place_of, play_through, played, wait_for_pause,
 }
 import ./support/samples { design_named }
 import ./support/watching { Crossing, crossings_in, trace_lace, watch_stretch }
@@ -133,4 +133,26 @@ test "the notice from Copy link doesn't hide Begin in the next game" {
   expect tab.is_focused("Begin")
   tab.tap("Begin")
   expect heading(tab) == "Keep your eye on F."
+}
+
+test "a review names the slip, gives the score, and has a key to its marks" {
+  tab = played("apprentice-6", "BFC")
+  expect heading(tab) == "You likely lost the gold at row 20."
+  expect tab.texts(css(".headline p")) == ["2 of 3 right · 104 crossings · piece no. 6"]
+  expect tab.texts(css(".legend li"))
+    == ["The gold thread", "Where your eye went", "Your answer", "Likeliest slip", "Also fits"]
+}
+
+test "only a perfect game offers the next level, and only if there is one" {
+  set_time_limit(120s)
+  (code, answers, score, offers) = each(
+    ("lacemaker-172", "EABC", "4 of 4", "New piece, Move up to Virtuoso"),
+    ("lacemaker-172", "EABD", "3 of 4", "New piece"),
+    ("virtuoso-42", "IAEPE", "5 of 5", "New piece"),
+  )
+  tab = played(code, answers)
+  expect tab.texts(css(".headline p"))[0].starts_with("{score} right")
+  buttons = tab.texts(css(".summary button"))
+  expect buttons.join(", ") == "Copy link, Same piece again, {offers}"
+  expect tab.texts(css(".summary .primary")) == buttons[buttons.size - 1..]
 }
