@@ -10,14 +10,14 @@ pub data Stretch { from: Int, to: Int, start: Int, answer: Int }
 pub data Suspect { key row: Int, place: Int, went_under: Bool, bustle: Int, millis: Int }
   where millis >= 1 and 0 <= bustle <= 2
 
-pub fn Stretch.fits(self, pattern: Pattern) -> Bool {
+pub fn Stretch.is_within(self, pattern: Pattern) -> Bool {
   0 <= @from <= @to <= pattern.rows.size and 0 <= @start < pattern.bobbins
 }
 
 // The brief's rule for blame. The watched thread meets another in this row, and following that
 // other thread from there on ends at the player's answer.
 pub spec fn switch_explains(pattern: Pattern, stretch: Stretch, row: Int) -> Bool {
-  if not (stretch.fits(pattern) and stretch.from <= row < stretch.to) { return false }
+  if not (stretch.is_within(pattern) and stretch.from <= row < stretch.to) { return false }
   watched = carried(pattern, stretch.start, stretch.from, row)
   neighbor = pattern.rows[row].moved(watched)
   neighbor != watched and carried(pattern, neighbor, row, stretch.to) == stretch.answer
@@ -32,7 +32,7 @@ pub proof fn switches_are_meetings(
   chosen: Int,
   row: Int,
 ) {
-  require stretch.fits(pattern) and stretch.from <= row < stretch.to
+  require stretch.is_within(pattern) and stretch.from <= row < stretch.to
   require 0 <= watched < pattern.bobbins and 0 <= chosen < pattern.bobbins
   require carried(pattern, watched, 0, stretch.from) == stretch.start
   require carried(pattern, chosen, 0, stretch.to) == stretch.answer
@@ -70,7 +70,7 @@ pub spec fn is_in_order(all: [Suspect]) -> Bool {
 
 // Every crossing that would explain the answer, from first to last.
 pub fn suspects(pattern: Pattern, stretch: Stretch) -> List<Suspect> {
-  require stretch.fits(pattern)
+  require stretch.is_within(pattern)
   claim every found in result { is_true_suspect(pattern, stretch, found) }
   claim is_in_order(result)
   claim every row in stretch.from..stretch.to {

@@ -13,7 +13,7 @@ test "a cross is left over right, and a twist is right over left" {
   expect [0, 1, 2, 3].map(place => half.rows[1].layer(place)) == [:under, :over, :under, :over]
 }
 
-test "a row only has crossings that fit, and an empty one is left out" {
+test "a row only has the crossings that its turn allows, and an empty one is left out" {
   var made = Pattern(6)
   made.add_row(:cross, 100, _ => true)
   made.add_row(:cross, 100, _ => false)

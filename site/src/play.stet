@@ -11,8 +11,8 @@ import ./link { code_of, design_of }
 import ./lively { is_lively }
 import ./shelf
 
-// After a stall, the bobbins go on from about where they were last seen.
-const longest_frame_millis = 50
+// After a stall, in a game or a replay, the bobbins go on from about where they were last seen.
+pub const longest_frame_millis = 50
 
 // After a hold, the player needs at least this long to find their bobbin again.
 const finding_millis = 700
@@ -52,6 +52,8 @@ fn fresh_design(level: Level) -> Design {
 
 pub fn start_new(level: Level) { start(fresh_design(level)) }
 
+pub fn repeat_piece() { reset_game() }
+
 pub fn reopen(kept: Kept) {
   start(kept.design)
   @game = Game.finished(@piece, kept.answers)
@@ -62,11 +64,11 @@ fn start(chosen: Design) {
   @design = chosen
   @is_link_damaged = false
   router.replace("?piece={code_of(@design)}")
-  start_again()
+  reset_game()
 }
 
-// Every way out of a review comes through here.
-pub fn start_again() {
+// Every new, repeated or reopened game comes through here, and so does every way out of a review.
+fn reset_game() {
   copying.take_down_notices()
   @game = Game(@piece)
   @is_held = false

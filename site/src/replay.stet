@@ -6,6 +6,7 @@ import ./dye { Dyed, followed_at }
 import ./lace { Lace }
 import ./piece { Piece }
 import ./pillow { Cover, Pillow }
+import ./play { longest_frame_millis }
 import ./review { Finding }
 import ./wording
 
@@ -34,7 +35,8 @@ pub view Replay(piece: Piece, lace: Lace, finding: Finding, dyed: [Dyed], on.clo
     while not @is_over {
       now = await Window.next_frame()
       pace = if @blamed_row == @row { blamed_row_millis } else { row_millis }
-      @position = min(@position + min(now - last_frame, 50.0) / pace, F64(@stretch.to))
+      millis = min(now - last_frame, F64(longest_frame_millis))
+      @position = min(@position + millis / pace, F64(@stretch.to))
       last_frame = now
     }
 

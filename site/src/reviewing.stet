@@ -57,7 +57,7 @@ view Summary(findings: [Finding], is_ready: Bool) {
       >
         "Copy link"
       </button>
-      <button class="ghost" on.click={play.start_again()}>"Same piece again"</button>
+      <button class="ghost" on.click={play.repeat_piece()}>"Same piece again"</button>
       if right == findings.size and level.harder() is some(harder) {
         <button class="ghost" on.click={play.start_new(level)}>"New piece"</button>
         <button class="primary" on.click={play.start_new(harder)}>
