@@ -267,7 +267,7 @@ It's in `site/src`, with each file's tests and styles beside it. The four `.test
 | Rules | `pattern`, `piece`, `game`, `strands`, `blame`, `review` |
 | The book's rules | `book`, `figures` |
 | Making a piece | `level`, `design`, `lively`, `link` |
-| Shapes, colors and words | `tension`, `lace`, `trim`, `fan`, `dye`, `wording` |
+| Shapes, colors and words | `tension`, `lace`, `trim`, `fan`, `dye`, `uncovered`, `wording` |
 | State | `play`, `shelf`, `keys`, `sound`, `copying` |
 | Views | `app`, `working`, `framing`, `keypad`, `pillow`, `bobbin`, `threads`, `reviewing`, `finished`, `replay`, `help` |
 | The book's views | `leafing`, `swatch`, `standing` |

@@ -1,18 +1,18 @@
 // The finished lace, with the player's answers and slips marked on it.
 import extra/zoomable { Zoomable }
 
-import ./dye { Dye, Dyed, end_dye }
 import ./fan { letter }
 import ./lace { Lace, Point }
 import ./review { Finding }
 import ./tension { row_height }
 import ./threads { Threads }
 import ./trim { label_size, letter_point, loose_end, view_box }
+import ./uncovered { End, Uncovered }
 
 const wide_window = "(min-width: 48rem)"
 
 // The lace lies on its side if the window is wide enough, and otherwise hangs as it was made.
-pub view FinishedLace(lace: Lace, findings: [Finding], dyed: [Dyed], last_followed: Int?) {
+pub view FinishedLace(uncovered: Uncovered, findings: [Finding]) {
   var is_wide = Window.matches_media(wide_window)
 
   task follow_window {
@@ -21,6 +21,8 @@ pub view FinishedLace(lace: Lace, findings: [Finding], dyed: [Dyed], last_follow
       @is_wide = Window.matches_media(wide_window)
     }
   }
+
+  lace = uncovered.lace
 
   <div class="finished velvet" class.sideways={@is_wide}>
     <Zoomable label="The finished lace" most={5.0}>
@@ -33,11 +35,11 @@ pub view FinishedLace(lace: Lace, findings: [Finding], dyed: [Dyed], last_follow
         turn = if @is_wide { 90 } else { 0 }
         <g transform="rotate({-turn})" font-size={8.0 + lace.width() / 45.0}>
           for finding in findings { <PauseLine lace={lace} finding={finding} turn={turn}/> }
-          <Fringes lace={lace} dyed={dyed} last_followed={last_followed}/>
-          <Threads lace={lace} strands={lace.between(0, lace.rows.size)} dyed={dyed}/>
+          <Fringes uncovered={uncovered}/>
+          <Threads lace={lace} strands={lace.between(0, lace.rows.size)} dyed={uncovered.dyed}/>
           for finding in findings { <Marks lace={lace} finding={finding}/> }
           <g class="labels" font-size={label_size(lace)}>
-            for end in ends(lace, dyed, last_followed) key (end.rows_done, end.place) {
+            for end in uncovered.ends key (end.rows_done, end.place) {
               <EndLetter lace={lace} end={end} turn={turn}/>
             }
             for finding in findings {
@@ -80,28 +82,12 @@ view RowLabel(lace: Lace, row: Int, turn: Int) {
   </text>
 }
 
-data End { rows_done: Int, place: Int, dye: Dye }
-
-// The loose ends, before the first row and after the last. Nobody has strayed before the first.
-fn ends(lace: Lace, dyed: [Dyed], last_followed: Int?) -> List<End> {
-  rows = lace.rows.size
-  before =
-    lace.rows[0].map(it => End { rows_done: 0, place: it.from, dye: end_dye(it, dyed, none) })
-  after = lace.rows[rows - 1].map(it => End {
-    rows_done: rows,
-    place: it.to,
-    dye: end_dye(it, dyed, last_followed),
-  })
-
-  before + after
-}
-
-view Fringes(lace: Lace, dyed: [Dyed], last_followed: Int?) {
-  for end in ends(lace, dyed, last_followed) key (end.rows_done, end.place) {
+view Fringes(uncovered: Uncovered) {
+  for end in uncovered.ends key (end.rows_done, end.place) {
     <path
       class="fringe"
       data-dye={end.dye.name}
-      d={loose_end(lace, end.rows_done, end.place).path()}
+      d={loose_end(uncovered.lace, end.rows_done, end.place).path()}
     />
   }
 }
@@ -135,7 +121,8 @@ view Marks(lace: Lace, finding: Finding) {
 }
 
 // A close look at the crossing that's blamed, or else at the answer.
-pub view Loupe(lace: Lace, finding: Finding, dyed: [Dyed], last_followed: Int?) {
+pub view Loupe(uncovered: Uncovered, finding: Finding) {
+  lace = uncovered.lace
   row = finding.blamed()?.row else finding.stretch.to
   center = match finding.blamed() {
     some(suspect) => lace.crossing(row, suspect.place)
@@ -143,8 +130,8 @@ pub view Loupe(lace: Lace, finding: Finding, dyed: [Dyed], last_followed: Int?) 
   }
 
   <svg class="loupe" viewBox="{center.x - 26.0} {center.y - 26.0} 52 52" aria-hidden="true">
-    <Fringes lace={lace} dyed={dyed} last_followed={last_followed}/>
-    <Threads lace={lace} strands={lace.between(row - 3, row + 4)} dyed={dyed}/>
+    <Fringes uncovered={uncovered}/>
+    <Threads lace={lace} strands={lace.between(row - 3, row + 4)} dyed={uncovered.dyed}/>
     <Marks lace={lace} finding={finding}/>
   </svg>
 }

@@ -2,12 +2,12 @@
 import icons { Icon }
 import widgets/dialog
 
-import ./dye { Dyed, followed_at }
-import ./lace { Lace }
+import ./dye { followed_at }
 import ./piece { Piece }
 import ./pillow { Cover, Pillow }
 import ./play { longest_frame_millis }
 import ./review { Finding }
+import ./uncovered { Uncovered }
 import ./wording
 
 // The slider counts in ticks. They're coarse, so that the arrow keys move it at a useful pace.
@@ -16,7 +16,7 @@ const row_millis = 800.0
 const blamed_row_millis = 2800.0
 const rows_before_slip = 2
 
-pub view Replay(piece: Piece, lace: Lace, finding: Finding, dyed: [Dyed], on.close) {
+pub view Replay(piece: Piece, uncovered: Uncovered, finding: Finding, on.close) {
   live stretch = finding.stretch
   live blamed_row = finding.blamed()?.row
 
@@ -61,7 +61,13 @@ pub view Replay(piece: Piece, lace: Lace, finding: Finding, dyed: [Dyed], on.clo
       </button>
     </header>
     <div class="screen">
-      <Pillow lace={lace} row={@row} share={@share} dyed={dyed} followed={@followed}>
+      <Pillow
+        lace={uncovered.lace}
+        row={@row}
+        share={@share}
+        dyed={uncovered.dyed}
+        followed={@followed}
+      >
         <Cover label="Row {@row + 1}: {piece.pattern.rows[@row].turn.name}"/>
       </Pillow>
     </div>

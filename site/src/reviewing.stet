@@ -2,17 +2,16 @@
 import icons { Icon }
 
 import ./copying
-import ./dye { Dyed, followed_at_pause, revealed }
 import ./finished { FinishedLace, Legend, Loupe }
 import ./play
 import ./replay { Replay }
 import ./review { Finding, review }
+import ./uncovered { Uncovered, uncover }
 import ./wording
 
 pub view Reviewing() {
   live findings = review(play.game.piece, play.game.answers)
-  live dyed = revealed(play.game.piece, @findings)
-  live last_followed = followed_at_pause(play.game.piece, @findings[@findings.size - 1])
+  live uncovered = uncover(play.game.piece, play.lace, @findings)
 
   // The buttons wait a moment, or a double click on the last bobbin could throw the review away.
   var is_ready = false
@@ -28,12 +27,10 @@ pub view Reviewing() {
       "This game wasn’t saved in your sample book. The browser’s storage may be full or turned off."
     </p>
   }
-  <FinishedLace lace={play.lace} findings={@findings} dyed={@dyed} last_followed={@last_followed}/>
+  <FinishedLace uncovered={@uncovered} findings={@findings}/>
   <Legend/>
   <ol class="findings" inert={not @is_ready}>
-    for finding in @findings {
-      <FindingCard finding={finding} dyed={@dyed} last_followed={@last_followed}/>
-    }
+    for finding in @findings { <FindingCard uncovered={@uncovered} finding={finding}/> }
   </ol>
 }
 
@@ -70,12 +67,12 @@ view Summary(findings: [Finding], is_ready: Bool) {
   </div>
 }
 
-view FindingCard(finding: Finding, dyed: [Dyed], last_followed: Int?) {
+view FindingCard(uncovered: Uncovered, finding: Finding) {
   var is_replaying = false
 
   <li class="finding" class.right={finding.is_right()}>
     <div class="top">
-      <Loupe lace={play.lace} finding={finding} dyed={dyed} last_followed={last_followed}/>
+      <Loupe uncovered={uncovered} finding={finding}/>
       <h3><small>"Pause {finding.pause + 1} "</small>{wording.title(finding)}</h3>
     </div>
     <p class="outcome">{wording.outcome(finding)}</p>
@@ -90,9 +87,8 @@ view FindingCard(finding: Finding, dyed: [Dyed], last_followed: Int?) {
     if @is_replaying {
       <Replay
         piece={play.piece}
-        lace={play.lace}
+        uncovered={uncovered}
         finding={finding}
-        dyed={dyed}
         on.close={@is_replaying = false}
       />
     }
