@@ -42,6 +42,7 @@
   background: var(--velvet);
 }
 
+/* The loupes lie the same way as the lace. This is `wide_window` in finished.stet. */
 @media (min-width: 48rem) { .loupe { rotate: -90deg } }
 
 .legend {

@@ -6,9 +6,10 @@ import ./lace { Lace, Point }
 import ./review { Finding }
 import ./tension { row_height }
 import ./threads { Threads }
-import ./trim { label_size, letter_point, loose_end, view_box }
+import ./trim { Orientation, label_size, letter_point, loose_end, view_box }
 import ./uncovered { End, Uncovered }
 
+// finished.css has this query too, to rotate the loupes along with the lace.
 const wide_window = "(min-width: 48rem)"
 
 // The lace lies on its side if the window is wide enough, and otherwise hangs as it was made.
@@ -23,27 +24,29 @@ pub view FinishedLace(uncovered: Uncovered, findings: [Finding]) {
   }
 
   lace = uncovered.lace
+  orientation = if @is_wide { Orientation.sideways } else { Orientation.hanging }
 
-  <div class="finished velvet" class.sideways={@is_wide}>
+  <div class="finished velvet" class.sideways={orientation == :sideways}>
     <Zoomable label="The finished lace" most={5.0}>
       <svg
         class="whole-lace"
-        viewBox={view_box(lace, @is_wide)}
+        viewBox={view_box(lace, orientation)}
         role="img"
         aria-label="The lace, with its gold thread"
       >
-        turn = if @is_wide { 90 } else { 0 }
-        <g transform="rotate({-turn})" font-size={8.0 + lace.width() / 45.0}>
-          for finding in findings { <PauseLine lace={lace} finding={finding} turn={turn}/> }
+        <g transform="rotate({-orientation.degrees})" font-size={8.0 + lace.width() / 45.0}>
+          for finding in findings {
+            <PauseLine lace={lace} finding={finding} orientation={orientation}/>
+          }
           <Fringes uncovered={uncovered}/>
           <Threads lace={lace} strands={lace.between(0, lace.rows.size)} dyed={uncovered.dyed}/>
           for finding in findings { <Marks lace={lace} finding={finding}/> }
           <g class="labels" font-size={label_size(lace)}>
             for end in uncovered.ends key (end.rows_done, end.place) {
-              <EndLetter lace={lace} end={end} turn={turn}/>
+              <EndLetter lace={lace} end={end} orientation={orientation}/>
             }
             for finding in findings {
-              <RowLabel lace={lace} row={finding.stretch.to} turn={turn}/>
+              <RowLabel lace={lace} row={finding.stretch.to} orientation={orientation}/>
             }
           </g>
         </g>
@@ -53,13 +56,12 @@ pub view FinishedLace(uncovered: Uncovered, findings: [Finding]) {
   </div>
 }
 
-// `turn` is the degrees that set its number upright.
-view PauseLine(lace: Lace, finding: Finding, turn: Int) {
+view PauseLine(lace: Lace, finding: Finding, orientation: Orientation) {
   end = Point { x: lace.width() / 2.0 + 15.0, y: F64(finding.stretch.to) * row_height }
 
   <g class="pause-line" class.right={finding.is_right()}>
     <path d="M {end.text()} H {-lace.width() / 2.0 - 6.0 - 1.7 * label_size(lace)}"/>
-    <g transform="translate({end.text()}) rotate({turn})">
+    <g transform="translate({end.text()}) rotate({orientation.degrees})">
       <circle r="0.75em"/>
       <text y="0.35em">"{finding.pause + 1}"</text>
     </g>
@@ -67,14 +69,14 @@ view PauseLine(lace: Lace, finding: Finding, turn: Int) {
 }
 
 // It's at the other end of the pause's line from its number, on the side of the row that it names.
-view RowLabel(lace: Lace, row: Int, turn: Int) {
+view RowLabel(lace: Lace, row: Int, orientation: Orientation) {
   corner = Point {
     x: -lace.width() / 2.0 - 6.0,
     y: F64(row) * row_height - 0.35 * label_size(lace),
   }
 
-  <text class="row-label" transform="translate({corner.text()}) rotate({turn})">
-    if turn == 0 {
+  <text class="row-label" transform="translate({corner.text()}) rotate({orientation.degrees})">
+    if orientation == :hanging {
       <tspan x="0" y="-1em">"row"</tspan>" "<tspan x="0" y="0">"{row}"</tspan>
     } else {
       <tspan y="1em">"row {row}"</tspan>
@@ -92,12 +94,14 @@ view Fringes(uncovered: Uncovered) {
   }
 }
 
-view EndLetter(lace: Lace, end: End, turn: Int) {
+view EndLetter(lace: Lace, end: End, orientation: Orientation) {
+  at = letter_point(lace, end.rows_done, end.place)
+
   <text
     class="end-letter"
     data-dye={end.dye.name}
     y="0.35em"
-    transform="translate({letter_point(lace, end.rows_done, end.place).text()}) rotate({turn})"
+    transform="translate({at.text()}) rotate({orientation.degrees})"
   >
     {letter(end.place)}
   </text>

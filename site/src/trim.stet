@@ -2,6 +2,13 @@
 import ./lace { Curve, Lace, Point }
 import ./tension { lane_width }
 
+// The way that the lace lies. It's rotated anticlockwise by `degrees`, and each label is rotated
+// back.
+pub table Orientation | degrees: Int {
+  hanging             | 0
+  sideways            | 90
+}
+
 // A larger lace is shown smaller, so its labels are larger. They come to about 12 px in the least
 // room that finished.css gives, which is 720 px along the lace and 264 px across.
 pub fn label_size(lace: Lace) -> F64 {
@@ -31,11 +38,13 @@ fn beyond(lace: Lace, rows_done: Int, place: Int, sizes: F64) -> Point {
 
 fn letter_spacing(lace: Lace) -> F64 { max(lane_width / 2.0, 1.2 * label_size(lace)) }
 
-pub fn view_box(lace: Lace, is_sideways: Bool) -> Text {
+pub fn view_box(lace: Lace, orientation: Orientation) -> Text {
   size = label_size(lace)
   (side, end) = (max(35.0, 8.0 + 2.0 * size), 4.2 * size)
   across = max(lace.width() + 2.0 * side, F64(lace.bobbins + 1) * letter_spacing(lace))
   along = lace.length() + 2.0 * end
-  if is_sideways { return "{-end} {-across / 2.0} {along} {across}" }
-  "{-across / 2.0} {-end} {across} {along}"
+  match orientation {
+    :hanging => "{-across / 2.0} {-end} {across} {along}"
+    :sideways => "{-end} {-across / 2.0} {along} {across}"
+  }
 }
