@@ -269,7 +269,7 @@ It's in `site/src`, with each file's tests and styles beside it. The four `.test
 | Making a piece | `level`, `design`, `lively`, `link` |
 | Shapes, colors and words | `tension`, `lace`, `trim`, `fan`, `dye`, `uncovered`, `wording` |
 | State | `play`, `shelf`, `keys`, `sound`, `copying` |
-| Views | `app`, `working`, `framing`, `keypad`, `pillow`, `bobbin`, `threads`, `reviewing`, `finished`, `replay`, `help` |
+| Views | `app`, `working`, `windows`, `framing`, `keypad`, `pillow`, `bobbin`, `threads`, `reviewing`, `finished`, `replay`, `help` |
 | The book's views | `leafing`, `swatch`, `standing` |
 
 It uses Stet's look, icons, dialog, toasts, tooltips, shortcuts, list_keys and extra/zoomable. It

@@ -38,7 +38,7 @@ h2 + p { margin: 0.2rem 0 0; color: var(--muted-foreground) }
 em { color: var(--gold) }
 
 .velvet {
-  border-radius: 1.25rem;
+  border-radius: var(--corners, 1.25rem);
   background: radial-gradient(ellipse at 50% 50%, #22306a, var(--velvet) 55%, #131b3e);
 }
 

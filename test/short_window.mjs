@@ -18,6 +18,9 @@ async function expectWords(tab, expected, size, [width, height]) {
   const [pillow, words] = [await tab.boxOf(".pillow"), await tab.boxOf(".prompt")];
   const found = words.left >= pillow.right ? "beside" : words.top >= pillow.bottom ? "below" : "over";
   assert.equal(found, expected, `At ${size} px, in ${width} by ${height}, the words are ${found} the pillow.`);
+
+  const fillsWindow = await tab.run(() => getComputedStyle(document.querySelector(".page")).display === "flex");
+  assert.equal(fillsWindow, found === "beside", "app.css and working.css have different queries.");
 }
 
 async function checkEdges(tab, { size, beside, below }) {

@@ -14,11 +14,12 @@ main { display: grid; grid-template-columns: minmax(0, 1fr); gap: 1rem }
   .segmented button { flex: auto; padding-inline: 0.2rem; font-size: min(1rem, 4vw) }
 }
 
-/* On a phone on its side, the game gets all the height that the header leaves (see working.css). */
-@media (width > 40rem) and (height <= 28.5rem), (width > 640px) and (height <= 28.5rem) {
+/* On a phone on its side, the game gets all the height that the header leaves. working.css explains
+   this query, and `is_phone_on_its_side` in windows.stet has it too, so change the three together. */
+@media (height <= 28.5rem) and ((width > 40rem) or (width > 640px)) {
   .page { display: flex; flex-direction: column; min-height: 100dvh; padding-inline: min(1.5rem, 24px) }
   main { flex: 1 }
-}
 
-/* There a larger font mustn't shrink the title, which has 2rem in such a window at 16 px. */
-@media (width > 832px) and (width <= 52rem) and (height <= 28.5rem) { h1 { font-size: calc(1rem + 16px) } }
+  /* 832px is the 52rem above, at a font of 16 px. Past that, a larger font mustn't shrink the title. */
+  @media (width > 832px) and (width <= 52rem) { h1 { font-size: calc(1rem + 16px) } }
+}

@@ -42,7 +42,7 @@
   background: var(--velvet);
 }
 
-/* The loupes lie the same way as the lace. This is `wide_window` in finished.stet. */
+/* The loupes lie the same way as the lace. This is `is_wide` in windows.stet. */
 @media (min-width: 48rem) { .loupe { rotate: -90deg } }
 
 .legend {

@@ -8,45 +8,36 @@ import ./tension { row_height }
 import ./threads { Threads }
 import ./trim { Orientation, label_size, letter_point, loose_end, view_box }
 import ./uncovered { End, Uncovered }
-
-// finished.css has this query too, to rotate the loupes along with the lace.
-const wide_window = "(min-width: 48rem)"
+import ./windows { WindowWatcher, is_wide }
 
 // The lace lies on its side if the window is wide enough, and otherwise hangs as it was made.
 pub view FinishedLace(uncovered: Uncovered, findings: [Finding]) {
-  var is_wide = Window.matches_media(wide_window)
-
-  task follow_window {
-    loop {
-      await Window.wait_for(["resize"])
-      @is_wide = Window.matches_media(wide_window)
-    }
-  }
+  var orientation = orientation_for_window()
 
   lace = uncovered.lace
-  orientation = if @is_wide { Orientation.sideways } else { Orientation.hanging }
 
-  <div class="finished velvet" class.sideways={orientation == :sideways}>
+  <WindowWatcher on.resize={@orientation = orientation_for_window()}/>
+  <div class="finished velvet" class.sideways={@orientation == :sideways}>
     <Zoomable label="The finished lace" most={5.0}>
       <svg
         class="whole-lace"
-        viewBox={view_box(lace, orientation)}
+        viewBox={view_box(lace, @orientation)}
         role="img"
         aria-label="The lace, with its gold thread"
       >
-        <g transform="rotate({-orientation.degrees})" font-size={8.0 + lace.width() / 45.0}>
+        <g transform="rotate({-@orientation.degrees})" font-size={8.0 + lace.width() / 45.0}>
           for finding in findings {
-            <PauseLine lace={lace} finding={finding} orientation={orientation}/>
+            <PauseLine lace={lace} finding={finding} orientation={@orientation}/>
           }
           <Fringes uncovered={uncovered}/>
           <Threads lace={lace} strands={lace.between(0, lace.rows.size)} dyed={uncovered.dyed}/>
           for finding in findings { <Marks lace={lace} finding={finding}/> }
           <g class="labels" font-size={label_size(lace)}>
             for end in uncovered.ends key (end.rows_done, end.place) {
-              <EndLetter lace={lace} end={end} orientation={orientation}/>
+              <EndLetter lace={lace} end={end} orientation={@orientation}/>
             }
             for finding in findings {
-              <RowLabel lace={lace} row={finding.stretch.to} orientation={orientation}/>
+              <RowLabel lace={lace} row={finding.stretch.to} orientation={@orientation}/>
             }
           </g>
         </g>
@@ -54,6 +45,10 @@ pub view FinishedLace(uncovered: Uncovered, findings: [Finding]) {
     </Zoomable>
     <div class="cloth"></div>
   </div>
+}
+
+fn orientation_for_window() -> Orientation {
+  if is_wide() { :sideways } else { :hanging }
 }
 
 view PauseLine(lace: Lace, finding: Finding, orientation: Orientation) {

@@ -4,6 +4,7 @@ import page
 import ./fan { letter, spacing }
 import ./pillow { drawn_scale }
 import ./play
+import ./windows { WindowWatcher, may_have_room_below }
 
 // These are in CSS pixels.
 const thumb = 44
@@ -13,9 +14,6 @@ const roomy = 60
 const too_soon = 500ms
 
 const question = ".prompt [role=status]"
-
-// In any other window, working.css gives all the spare height to the pillow.
-const window_with_room = "(max-width: 40rem), (max-height: 28.5rem), (min-height: 60rem)"
 
 // The part of the window's foot that the buttons may take up.
 data Room { left: Int, width: Int, height: Int }
@@ -45,7 +43,7 @@ fn grid_for(buttons: Int, width: Int, height: Int) -> Grid? {
 
 // It lies over the foot of the window and takes no room in the page, so the pillow stays put.
 pub view Keypad() {
-  var may_fit = Window.matches_media(window_with_room)
+  var may_fit = may_have_room_below()
   var room: Room? = none
   var is_ready = false
 
@@ -63,12 +61,9 @@ pub view Keypad() {
     await page.watch_rect(question, _ => @room = room_if_needed())
   }
 
-  task follow_window {
-    loop {
-      await Window.wait_for(["resize"])
-      @may_fit = Window.matches_media(window_with_room)
-      @room = if @may_fit { room_if_needed() } else { none }
-    }
+  fn measure_again() {
+    @may_fit = may_have_room_below()
+    @room = if @may_fit { room_if_needed() } else { none }
   }
 
   // A click that comes from a key or a screen reader has no count, and may have had no press.
@@ -76,6 +71,8 @@ pub view Keypad() {
     may_answer = if click.click_count == 0 { @is_ready } else { @was_ready_when_pressed }
     if may_answer { play.point_to(place) }
   }
+
+  <WindowWatcher on.resize={measure_again()}/>
 
   Room { left, width, height } = @room else return
   grid = grid_for(play.lace.bobbins, width, height) else return

@@ -1,4 +1,5 @@
-.pillow { display: block; width: 100%; height: 100%; user-select: none }
+/* The box that it's in sets its size, and may set its --corners. */
+.pillow { display: block; width: 100%; height: 100%; max-height: inherit; user-select: none }
 
 .pricking rect { fill: #9db4ff0d; stroke: #9db4ff1c }
 .pricking path { stroke: #9db4ff38; stroke-width: 1.8; stroke-linecap: round; stroke-dasharray: 0 24 }
@@ -18,7 +19,4 @@
 .stitching { stroke: #e9c9c4; stroke-width: 1.5; stroke-dasharray: 7 6 }
 .cover text { fill: #f6e3dc; font: italic 23px var(--font-heading); text-anchor: middle }
 
-@media (max-width: 40rem) {
-  .pillow.velvet { max-height: max(16rem, 100dvh - 21rem); border-radius: 0 }
-  .cover text { font-size: 29px }
-}
+@media (max-width: 40rem) { .cover text { font-size: 29px } }

@@ -6,7 +6,8 @@ header, .controls { display: flex; align-items: center; justify-content: space-b
 .caption.slip { color: var(--stray) }
 input { flex: 1 }
 
+/* In a narrow window the pillow runs from edge to edge, as it does in working.css. */
 @media (max-width: 40rem) {
-  .screen { height: auto; margin-inline: -1.5rem }
+  .screen { --corners: 0; height: auto; max-height: max(16rem, 100dvh - 21rem); margin-inline: -1.5rem }
   .caption { min-height: 2lh }
 }
