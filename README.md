@@ -83,7 +83,7 @@ stretch, and after that the one that you chose at the last pause.
 - Proved, in `game.stet`: a pause records the place that it's given, and no answer changes later.
 - That a bobbin, its painted letter, its outline and its key all mean that place is only tested. The
   letters and the pointer are tried in Chromium, on every bobbin of every level.
-- Proved, in `keypad.stet`: in a given room, the letter buttons are laid out whenever they can all
+- Proved, in `grid.stet`: in a given room, the letter buttons are laid out whenever they can all
   fit at 44 px each way. They're never smaller than that, and never overflow it. Measuring the room
   and deciding that the buttons are needed are only tested, in ten windows, and so is what each
   button answers.
@@ -264,12 +264,12 @@ It's in `site/src`, with each file's tests and styles beside it. The four `.test
 
 | Part | Files |
 |-|-|
-| Rules | `pattern`, `piece`, `game`, `strands`, `blame`, `review` |
+| Rules | `pattern`, `piece`, `game`, `strands`, `blame`, `review`, `grid`, `late_tap` |
 | The book's rules | `book`, `figures` |
 | Making a piece | `level`, `design`, `lively`, `link` |
 | Shapes, colors and words | `tension`, `lace`, `trim`, `fan`, `dye`, `uncovered`, `wording` |
 | State | `play`, `shelf`, `keys`, `sound`, `copying` |
-| Views | `app`, `working`, `windows`, `framing`, `keypad`, `pillow`, `bobbin`, `threads`, `reviewing`, `finished`, `replay`, `help` |
+| Views | `app`, `working`, `windows`, `framing`, `keypad`, `room`, `pillow`, `bobbin`, `threads`, `reviewing`, `finished`, `replay`, `help` |
 | The book's views | `leafing`, `swatch`, `standing` |
 
 It uses Stet's look, icons, dialog, toasts, tooltips, shortcuts, list_keys and extra/zoomable. It
