@@ -111,9 +111,9 @@ see by answering A and then G in `apprentice-42`.
 - The drawn lace records exactly the crossings that were played, in order. Its loose ends are lettered
   by place, and each pause's line names the row that it follows.
 - **Proved** (`dye.stet`): whatever you answered, all of the gold thread is dyed gold, and no other
-  is. For each slip, the watched thread is pink up to it, unless that's the gold, and the chosen one is
-  pink from it on. Both take in the slip's row. Where you were still astray, your thread is pink for
-  the whole stretch. Nothing else is pink.
+  is. For each slip, the watched thread is pink up to it, unless that's the gold, and the chosen one
+  is pink from it on. Both take in the slip's row. Where you were still astray, your thread is pink
+  for the whole stretch. Nothing else is pink.
 - **Proved** (`dye.stet`): a thread's end is pink only while your eye is on it. The eye passes from
   the watched thread to the chosen one halfway through the slip's row. After a stretch's last row, an
   end is pink just when you chose it and the verdict is a slip or "Still astray".
@@ -157,7 +157,8 @@ see by answering A and then G in `apprentice-42`.
   tab's game, from Begin to the last answer. That takes in other numbers with the very same crossings,
   such as `apprentice-96` and `apprentice-100`.
   - A covered game has no picture, and can't be opened. Other tabs' books aren't covered.
-- **Proved** (`app.stet`): the function that empties the book is only called after a yes to a question.
+- **Proved** (`app.stet`): the function that empties the book is only called after a yes to a
+  question.
   - Emptying it leaves the sound and the game on screen alone.
 
 ### Windows and themes

@@ -74,8 +74,8 @@ progress { flex: 1; min-width: 0; height: 3px; background: var(--border) }
 /* A phone on its side is too short for the words to go below the pillow, so they go beside it. app.css
    and `is_phone_on_its_side` in windows.stet have this query too, so change the three together.
 
-   The window doesn't grow with the browser's font, so the lengths here that are in rems have a limit
-   in pixels. That goes for the window's least width too: it's 40rem with a font under 16 px, and 640px
+   The window doesn't grow with the browser's font, so the larger lengths here have a limit in
+   pixels. That goes for the window's least width too: it's 40rem with a font under 16 px, and 640px
    with a larger one. min(40rem, 640px) would say the same, but would send every page test to Chromium. */
 @media (height <= 28.5rem) and ((width > 40rem) or (width > 640px)) {
   /* The sixteen bobbins need 23.1rem to be as large as the pillow's least height, 15rem, lets them be. */
